@@ -1,0 +1,59 @@
+// Which ships may go through a chamber together.
+import ./canal { Lane, Level, Ship, end_clearance, side_clearance }
+
+pub type Refusal = no_ships | same_ship_twice | too_wide | opposite_ways | too_long(excess: Int)
+
+// Ships that lie bow to stern in one chamber. `Passage.new` is the only way to make one.
+pub type Passage { pub readonly lane: Lane, pub readonly ships: List<Ship> }
+  claim @ships.size > 0
+  claim every id: Int { times_listed(@ships, id) <= 1 }
+  claim every ship in @ships { ship.from == @ships[0].from }
+  claim every ship in @ships { ship.beam + 2 * side_clearance <= @lane.width }
+  claim @ships.sum(ship => Int(ship.length)) + (@ships.size + 1) * end_clearance <= @lane.length
+
+pub fn Passage.new(lane: Lane, take ships: List<Ship>) -> Passage {
+  // Ships that may share are never turned away.
+  claim succeeds
+    == (ships.size > 0
+      and ships.all(ship => times_listed(ships, ship.id) <= 1)
+      and ships.all(ship => ship.from == ships[0].from)
+      and ships.all(ship => ship.beam + 2 * side_clearance <= lane.width)
+      and length_needed(ships) <= lane.length)
+
+  first = ships.first() else fail Refusal.no_ships
+  if ships.any(ship => times_listed(ships, ship.id) > 1) { fail Refusal.same_ship_twice }
+  if ships.any(ship => ship.beam > max_beam(lane)) { fail Refusal.too_wide }
+  if ships.any(ship => ship.from != first.from) { fail Refusal.opposite_ways }
+
+  excess = length_needed(ships) - lane.length
+  if excess > 0 { fail Refusal.too_long(excess) }
+  Passage { lane, ships }
+}
+
+// The level at which the ships come in.
+pub fn Passage.from(self) -> Level { @ships[0].from }
+
+// The passage can't begin until its last ship has arrived.
+pub fn Passage.ready_at(self) -> Int {
+  claim every ship in @ships { ship.arrives <= result }
+  claim any ship in @ships { ship.arrives == result }
+
+  @ships.max_by(ship => ship.arrives)?.arrives else panic("a passage has a ship")
+}
+
+// The length of the longest ship that could still join.
+pub fn Passage.room(self) -> Int { max(0, @lane.length - length_needed(@ships) - end_clearance) }
+
+pub fn times_listed(ships: [Ship], id: Int) -> Int { ships.count(ship => ship.id == id) }
+
+pub fn max_beam(lane: Lane) -> Int { lane.width - 2 * side_clearance }
+pub fn max_length(lane: Lane) -> Int { lane.length - 2 * end_clearance }
+
+pub fn fits_alone(ship: Ship, lane: Lane) -> Bool {
+  ship.beam <= max_beam(lane) and ship.length <= max_length(lane)
+}
+
+// Each ship has a gap ahead of it, and the last has one astern too.
+fn length_needed(ships: [Ship]) -> Int {
+  ships.sum(ship => Int(ship.length)) + (ships.size + 1) * end_clearance
+}
