@@ -30,6 +30,17 @@ pub fn Passage.new(lane: Lane, take ships: List<Ship>) -> Passage {
   Passage { lane, ships }
 }
 
+// What's left once some ships have gone, or none if that's nothing.
+pub fn Passage.without(self, leaving: [Ship]) -> Passage? {
+  claim every id: Int {
+    left = if result is some(rest) { times_listed(rest.ships, id) } else { 0 }
+    left == if times_listed(leaving, id) > 0 { 0 } else { times_listed(@ships, id) }
+  }
+
+  ships = @ships.filter(ship => times_listed(leaving, ship.id) == 0)
+  if ships.is_empty() { none } else { Passage { lane: @lane, ships } }
+}
+
 // The level at which the ships come in.
 pub fn Passage.from(self) -> Level { @ships[0].from }
 

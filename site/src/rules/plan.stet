@@ -1,0 +1,100 @@
+// The order of the passages in each lane, and the moves that change it.
+import ./canal { Lane, Ship }
+import ./passage { Passage, times_listed }
+
+// Where ships can be put: in a new passage ahead of the one at `index`, or in that passage itself.
+// The index is into the lane as it stands, before the ships have left their old places.
+pub data Spot { lane: Lane, index: Size, joins: Bool = false }
+
+pub type Plan { narrow: List<Passage>, wide: List<Passage> }
+  claim every passage in @narrow { passage.lane == :narrow }
+  claim every passage in @wide { passage.lane == :wide }
+  // No ship goes through twice.
+  claim every id: Int { bookings_in(@narrow, id) + bookings_in(@wide, id) <= 1 }
+
+pub fn Plan.new() -> Plan { Plan { narrow: [], wide: [] } }
+
+pub fn Plan.passages(self, lane: Lane) -> [Passage] {
+  if lane == :narrow { @narrow } else { @wide }
+}
+
+// The ids of the ships in each of a lane's passages.
+pub fn Plan.ids(self, lane: Lane) -> List<List<Int>> {
+  @passages(lane).map(passage => passage.ships.map(ship => ship.id))
+}
+
+pub fn Plan.bookings(self, id: Int) -> Int { bookings_in(@narrow, id) + bookings_in(@wide, id) }
+pub fn Plan.has(self, id: Int) -> Bool { @bookings(id) > 0 }
+pub fn Plan.is_empty(self) -> Bool { @narrow.is_empty() and @wide.is_empty() }
+
+// Every spot in a lane, from first to last.
+pub fn Plan.spots(self, lane: Lane) -> List<Spot> {
+  List.filled_by(2 * @passages(lane).size + 1, at => Spot {
+    lane,
+    index: at / 2,
+    joins: at % 2 == 1,
+  })
+}
+
+// Moves ships to a spot, from the arrivals or from wherever they were in the plan.
+pub fn Plan.place(edit self, ships: [Ship], spot: Spot) {
+  require spot.index + Int(spot.joins) <= @passages(spot.lane).size
+  claim if fails { identical(self, old self) }
+
+  // The ships that were moved are in the plan, and no other has come or gone.
+  claim if succeeds {
+    every id: Int {
+      @bookings(id) == if times_listed(ships, id) > 0 { 1 } else { (old self).bookings(id) }
+    }
+  }
+
+  passages = @passages(spot.lane)
+  var aboard = List<Ship>()
+  if spot.joins { aboard.extend(passages[spot.index].ships) }
+  aboard.extend(ships)
+
+  ahead = without(passages[..spot.index], ships)
+  behind = without(passages[spot.index + Int(spot.joins)..], ships)
+  changed = ahead + [Passage(spot.lane, aboard)] + behind
+  self = match spot.lane {
+    :narrow => Plan { narrow: changed, wide: without(@wide, ships) }
+    :wide => Plan { narrow: without(@narrow, ships), wide: changed }
+  }
+}
+
+// Sends ships back to the arrivals.
+pub fn Plan.remove(edit self, ships: [Ship]) {
+  claim every id: Int {
+    @bookings(id) == if times_listed(ships, id) > 0 { 0 } else { (old self).bookings(id) }
+  }
+
+  self = Plan { narrow: without(@narrow, ships), wide: without(@wide, ships) }
+}
+
+fn bookings_in(passages: [Passage], id: Int) -> Int {
+  passages.sum(passage => times_listed(passage.ships, id))
+}
+
+// A passage whose ships have all left is dropped.
+fn without(passages: [Passage], leaving: [Ship]) -> List<Passage> {
+  claim every id: Int {
+    bookings_in(result, id)
+      == if times_listed(leaving, id) > 0 { 0 } else { bookings_in(passages, id) }
+  }
+
+  claim every lane: Lane {
+    if passages.all(it => it.lane == lane) { result.all(it => it.lane == lane) }
+  }
+
+  var kept = List<Passage>()
+  for at, passage in passages {
+    invariant every id: Int {
+      bookings_in(kept, id)
+        == if times_listed(leaving, id) > 0 { 0 } else { bookings_in(passages[..at], id) }
+    }
+
+    if passage.without(leaving) is some(rest) { kept.push(rest) }
+  }
+
+  kept
+}
