@@ -1,4 +1,4 @@
-import ./canal { Meters, Ship, TimeOfDay }
+import ./canal { Lane, Level, Meters, Ship, TimeOfDay }
 import ./plan { Plan, Spot }
 
 // A ship on its way up from the sea.
@@ -15,5 +15,33 @@ pub fn plan_of(narrow: List<List<Ship>>, wide: List<List<Ship>> = []) -> Plan {
   var plan = Plan()
   for index, ships in narrow { plan.place(ships, Spot { lane: :narrow, index }) }
   for index, ships in wide { plan.place(ships, Spot { lane: :wide, index }) }
+  plan
+}
+
+// What a generated test makes a ship and its place from. The arrivals are close enough to clash.
+pub data Wish {
+  from: Level,
+  length: Int where 50 <= it <= 280,
+  arrives: Int where 0 <= it <= 300,
+  lane: Lane,
+  spot: u8,
+}
+
+pub fn ships_from(wishes: [Wish]) -> List<Ship> {
+  List.filled_by(wishes.size, id => {
+    wish = wishes[id]
+    Ship { ..up(id, length: wish.length, arrives: wish.arrives), from: wish.from }
+  })
+}
+
+// A ship whose wish is refused goes first in its lane.
+pub fn plan_from(wishes: [Wish]) -> Plan {
+  var plan = Plan()
+  for at, ship in ships_from(wishes) {
+    wish = wishes[at]
+    spots = plan.spots(wish.lane)
+    plan.place([ship], spots[Int(wish.spot) % spots.size]) catch _ { plan.place([ship], spots[0]) }
+  }
+
   plan
 }

@@ -1,0 +1,69 @@
+// Works out all that one chamber does to carry its passages, and when.
+import ./canal { Lane, Level, Ship, sailing_minutes }
+import ./passage { Passage }
+
+// One fill or one drain. Any ships begin to sail in when it starts, and are out when it ends.
+pub data Lockage { from: Level, ships: List<Ship>, starts: Int, ends: Int }
+
+pub fn Lockage.to(self) -> Level { @from.other() }
+pub fn Lockage.is_drain(self) -> Bool { @from == :lake }
+pub fn Lockage.is_empty(self) -> Bool { @ships.is_empty() }
+pub fn Lockage.waiting(self) -> Int { @ships.sum(ship => @starts - ship.arrives) }
+
+// Where the water stands once these lockages are over.
+pub fn level_after(opening: Level, lockages: [Lockage]) -> Level {
+  lockages.last()?.to() else opening
+}
+
+pub fn work_out(lane: Lane, opening: Level, passages: [Passage]) -> List<Lockage> {
+  // Each lockage begins where the one before left the water, and only once that's over.
+  claim every at in 0..result.size { result[at].from == level_after(opening, result[..at]) }
+  claim every at in 1..result.size { result[at - 1].ends <= result[at].starts }
+
+  // A ship enters only a chamber that stands at its own level, and never before it has arrived.
+  claim every lockage in result {
+    every ship in lockage.ships { ship.from == lockage.from and ship.arrives <= lockage.starts }
+  }
+
+  // The passages are all carried, in their order.
+  claim result.filter(it => not it.is_empty()).map(it => it.ships) == passages.map(it => it.ships)
+
+  // An empty lockage is only ever made for a passage that comes right after it.
+  claim every at in 0..result.size {
+    if result[at].is_empty() { at + 1 < result.size and not result[at + 1].is_empty() }
+  }
+
+  claim is_water_conserved(opening, result)
+
+  var lockages = List<Lockage>()
+  for passage in passages {
+    invariant is_water_conserved(opening, lockages)
+
+    level = level_after(opening, lockages)
+    is_turned = level != passage.from()
+    free_at = (lockages.last()?.ends else 0) + if is_turned { lane.turn_minutes } else { 0 }
+    starts = max(free_at, passage.ready_at())
+
+    // The empty chamber is turned while the ships are on their way, if there's time for that.
+    if is_turned {
+      lockages.push(Lockage {
+        from: level,
+        ships: [],
+        starts: starts - lane.turn_minutes,
+        ends: starts,
+      })
+    }
+
+    ends = starts + sailing_minutes + lane.turn_minutes + sailing_minutes
+    lockages.push(Lockage { from: passage.from(), ships: passage.ships, starts, ends })
+  }
+
+  lockages
+}
+
+// What a chamber held when it opened, or has taken from the lake since, has either been drained
+// once or is still in it.
+spec fn is_water_conserved(opening: Level, lockages: [Lockage]) -> Bool {
+  lockages.count(it => it.from == :sea) + Int(opening == :lake)
+    == lockages.count(it => it.is_drain()) + Int(level_after(opening, lockages) == :lake)
+}

@@ -1,0 +1,53 @@
+// What a plan comes to: the lockages of both lanes, and their cost in water and in waiting.
+import ./canal { Lane, Level }
+import ./lockages { Lockage }
+import ./plan { Plan }
+
+// Where each chamber stands when the day begins.
+pub data Opening { narrow: Level, wide: Level }
+
+pub fn Opening.level(self, lane: Lane) -> Level {
+  if lane == :narrow { @narrow } else { @wide }
+}
+
+pub data Cost { water: Int, waiting: Int }
+
+pub fn Cost.minus(self, other: Cost) -> Cost {
+  Cost { water: @water - other.water, waiting: @waiting - other.waiting }
+}
+
+pub type Schedule { narrow: List<Lockage>, wide: List<Lockage> }
+
+pub fn Schedule.new(plan: Plan, opening: Opening) -> Schedule {
+  Schedule {
+    narrow: lockages.work_out(:narrow, opening.narrow, plan.passages(:narrow)),
+    wide: lockages.work_out(:wide, opening.wide, plan.passages(:wide)),
+  }
+}
+
+pub fn Schedule.lockages(self, lane: Lane) -> [Lockage] {
+  if lane == :narrow { @narrow } else { @wide }
+}
+
+pub fn Schedule.water(self, lane: Lane) -> Int {
+  @lockages(lane).count(lockage => lockage.is_drain()) * lane.water()
+}
+
+// The part of the water that goes to the sea with no ship in the chamber.
+pub fn Schedule.wasted_water(self) -> Int {
+  Lane.all.sum(lane => @lockages(lane).count(it => it.is_drain() and it.is_empty()) * lane.water())
+}
+
+pub fn Schedule.cost(self) -> Cost {
+  // Each fall of the water counts once, whatever the chamber holds, and nothing else counts.
+  claim result.water == 120 * falls(@narrow) + 200 * falls(@wide)
+
+  Cost {
+    water: @water(:narrow) + @water(:wide),
+    waiting: @narrow.sum(it => it.waiting()) + @wide.sum(it => it.waiting()),
+  }
+}
+
+spec fn falls(worked: [Lockage]) -> Int {
+  worked.count(lockage => lockage.from == :lake and lockage.to() == :sea)
+}
