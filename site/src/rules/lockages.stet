@@ -61,6 +61,24 @@ pub fn work_out(lane: Lane, opening: Level, passages: [Passage]) -> List<Lockage
   lockages
 }
 
+// A passage and its place in the lane, with its own lockage and any empty one that it needed first.
+pub data Turn { index: Size, passage: Passage, empty: Lockage?, loaded: Lockage }
+
+// Pairs passages with the lockages that were worked out from them.
+pub fn turns(passages: [Passage], lockages: [Lockage]) -> List<Turn> {
+  var found = List<Turn>(), empty: Lockage? = none
+  for lockage in lockages {
+    if lockage.is_empty() {
+      empty = lockage
+    } else {
+      index = found.size
+      found.push(Turn { index, passage: passages[index], empty: empty.take(), loaded: lockage })
+    }
+  }
+
+  found
+}
+
 // What a chamber held when it opened, or has taken from the lake since, has either been drained
 // once or is still in it.
 spec fn is_water_conserved(opening: Level, lockages: [Lockage]) -> Bool {

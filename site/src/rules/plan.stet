@@ -36,6 +36,11 @@ pub fn Plan.spots(self, lane: Lane) -> List<Spot> {
   })
 }
 
+// The ships that a spot is with or just ahead of. There are none at the end of a lane.
+pub fn Plan.ships_at(self, spot: Spot) -> List<Ship> {
+  @passages(spot.lane).get(spot.index)?.ships else []
+}
+
 // Moves ships to a spot, from the arrivals or from wherever they were in the plan.
 pub fn Plan.place(edit self, ships: [Ship], spot: Spot) {
   require spot.index + Int(spot.joins) <= @passages(spot.lane).size

@@ -1,0 +1,51 @@
+// The ships that have no passage yet.
+import icons { Icon }
+import ../desk
+import ../rules/canal { Ship }
+import ../rules/passage
+import ../ship_shape { ShipPicture }
+import ../words
+import ./hand
+import ./ship_button { ShipButton }
+
+pub view Arrivals() {
+  live ships = desk.day.unplanned(desk.plan)
+
+  <section id="arrivals" aria-label="Arrivals">
+    <header class="column-head">
+      <h2>"Arrivals"</h2>
+      <p>"Drag a ship to a lane, or click it"</p>
+    </header>
+    <ul>
+      for ship in @ships { <li><Arrival ship={ship}/></li> }
+    </ul>
+    if hand.held is some(ship) and desk.plan.has(ship.id) {
+      <button class="plain tray send-back" on.click={hand.send_back()}>
+        "Send {ship.name} back"
+      </button>
+    } else if @ships.is_empty() {
+      <p class="tray">"No ship is left to plan."</p>
+    }
+  </section>
+}
+
+view Arrival(ship: Ship) {
+  <ShipButton ship={ship} class="arrival">
+    <strong>{ship.name}</strong>
+    <time>{words.clock(ship.arrives)}</time>
+    <span class="picture" style.width="{ship.length / 4}%"><ShipPicture ship={ship}/></span>
+    <small>
+      "{ship.length} × {ship.beam} m"
+      if not passage.fits_alone(ship, :narrow) { ", wide lane only" }
+    </small>
+    <small class="way">
+      if ship.from == :sea {
+        <Icon name={icons.arrow_up_right}/>
+        "Up"
+      } else {
+        <Icon name={icons.arrow_down_left}/>
+        "Down"
+      }
+    </small>
+  </ShipButton>
+}

@@ -1,0 +1,57 @@
+.lane { min-width: 0 }
+.turn { flex: 1; min-width: 0 }
+
+/* A gap is always there, so that nothing shifts under the pointer when a ship is picked up. */
+.gap { position: relative; height: 20px; margin: 3px 0 }
+
+.last-spot {
+  position: relative;
+  display: grid;
+  place-items: center;
+  height: 72px;
+  margin-top: 26px;
+  border: 1px dashed var(--input);
+  border-radius: var(--radius);
+  color: var(--muted-foreground);
+}
+
+.lockage { display: flex; align-items: center; gap: 7px; height: 30px; margin: 0; padding: 0 9px }
+.lockage > * { font-size: 0.82rem; white-space: nowrap }
+.lockage time { font-variant-numeric: tabular-nums }
+.lockage strong { color: var(--way, inherit); font-weight: 600 }
+.spent { display: flex; align-items: center; gap: 3px; margin-inline-start: auto; font-weight: 600 }
+
+.unloaded {
+  --stripe: color-mix(in srgb, currentColor 10%, transparent);
+  margin-bottom: 4px;
+  border-radius: var(--radius);
+  background: repeating-linear-gradient(135deg, var(--stripe) 0 6px, transparent 6px 12px);
+  box-shadow: inset 0 0 0 1px var(--stripe);
+  color: var(--muted-foreground);
+}
+.wasteful { color: var(--waste) }
+
+.passage {
+  position: relative;
+  border: 1px solid var(--border);
+  border-radius: var(--radius);
+  background: var(--card);
+}
+
+.chamber {
+  position: relative;
+  display: flex;
+  gap: var(--clearance);
+  border-inline: 4px solid var(--gate);
+  border-radius: 0 0 var(--radius) var(--radius);
+  background: linear-gradient(transparent 41px, var(--shallows) 0);
+}
+.chamber::before { content: "" }
+.from-sea .chamber { flex-direction: row-reverse }
+
+.aboard { display: block; flex: none; padding: 0 0 4px; font-size: 0.75rem; line-height: 1.25; text-align: center }
+.picture { display: flex; align-items: end; height: 48px }
+.name, .aboard small { display: block; overflow: hidden; text-overflow: ellipsis; white-space: nowrap }
+.aboard small { color: inherit; font-size: 0.7rem }
+
+.lockage .room { overflow: hidden; color: var(--muted-foreground); font-size: 0.72rem; text-overflow: ellipsis }

@@ -1,0 +1,89 @@
+// A lane's passages in order, with the empty lockages that the page has put between them.
+import icons { Icon }
+import ../desk
+import ../rules/canal { Lane, end_clearance }
+import ../rules/lockages { Lockage, Turn }
+import ../rules/passage { Passage }
+import ../rules/plan { Spot }
+import ../ship_shape { ShipPicture }
+import ../words
+import ./ship_button { ShipButton }
+import ./spots { SpotButton }
+
+pub view LaneColumn(lane: Lane) {
+  live turns = lockages.turns(desk.plan.passages(lane), desk.schedule.lockages(lane))
+
+  <section id="lane-{lane.name}" class="lane" aria-label={lane.title}>
+    <header class="column-head">
+      <h2>{lane.title}</h2>
+      <p>
+        "{lane.length} × {lane.width} m · {words.water(lane.water())} a drain · "
+        "opens at {desk.day.opening.level(lane).name} level"
+      </p>
+    </header>
+    for turn in @turns key turn.index { <TurnRow turn={turn}/> }
+    <div class="last-spot">
+      "Drop a ship here for a new passage"
+      <SpotButton spot={Spot { lane, index: @turns.size }}/>
+    </div>
+  </section>
+}
+
+view TurnRow(turn: Turn) {
+  spot = Spot { lane: turn.passage.lane, index: turn.index }
+
+  <div class="turn">
+    <div class="gap"><SpotButton spot={spot}/></div>
+    if turn.empty is some(lockage) { <EmptyLockage lockage={lockage} lane={spot.lane}/> }
+    <article class="passage from-{turn.loaded.from.name}">
+      <header class="lockage">
+        <time>{words.clock(turn.loaded.starts)}</time>
+        <strong>{words.heading(turn.loaded.from)}</strong>
+        if turn.passage.room() > 0 { <small class="room">"{turn.passage.room()} m free"</small> }
+        <WaterSpent lockage={turn.loaded} lane={spot.lane}/>
+      </header>
+      <Chamber passage={turn.passage} starts={turn.loaded.starts}/>
+      <SpotButton spot={Spot { ..spot, joins: true }}/>
+    </article>
+  </div>
+}
+
+view EmptyLockage(lockage: Lockage, lane: Lane) {
+  <p class="lockage unloaded" class.wasteful={lockage.is_drain()}>
+    <Icon
+      name={if lockage.is_drain() { icons.arrow_down_to_line } else { icons.arrow_up_to_line }}
+    />
+    <time>{words.clock(lockage.starts)}</time>
+    <strong>
+      if lockage.is_drain() { "Empty drain" } else { "Empty fill" }
+    </strong>
+    <WaterSpent lockage={lockage} lane={lane}/>
+  </p>
+}
+
+view WaterSpent(lockage: Lockage, lane: Lane) {
+  if lockage.is_drain() {
+    <span class="spent"><Icon name={icons.droplet}/>{words.water(lane.water())}</span>
+  }
+}
+
+// The chamber and its ships are drawn to scale, so that one can see what else would fit.
+view Chamber(passage: Passage, starts: Int) {
+  percent_per_meter = 100.0 / F64(passage.lane.length)
+
+  <div class="chamber" style.--clearance="{F64(end_clearance) * percent_per_meter}%">
+    for ship in passage.ships {
+      <ShipButton ship={ship} class="aboard" style.width="{F64(ship.length) * percent_per_meter}%">
+        <span class="picture"><ShipPicture ship={ship}/></span>
+        <span class="name"><strong>{ship.name}</strong>" {ship.length} m"</span>
+        <small>
+          if starts == ship.arrives {
+            "no wait"
+          } else {
+            "waits {words.minutes(starts - ship.arrives)}"
+          }
+        </small>
+      </ShipButton>
+    }
+  </div>
+}

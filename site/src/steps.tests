@@ -1,0 +1,21 @@
+// What the page tests do and read, in a scheduler's terms.
+import test_tabs { BrowserTab, css }
+
+pub fn ship(name: Str) -> Text { css(".ship strong", text: name) }
+
+// `place` is in the page's own words, such as "last in the narrow lane".
+pub fn put(tab: BrowserTab, name: Str, place: Str) {
+  tab.click(ship(name))
+  tab.click("Put {name} {place}")
+}
+
+pub fn arrivals(tab: BrowserTab) -> List<Text> { tab.texts(css("#arrivals strong")) }
+
+pub fn ships_in(tab: BrowserTab, lane: Str) -> List<Text> {
+  tab.texts(css("#lane-{lane} .ship strong"))
+}
+
+// Each lockage's time and kind, and the water that it spends.
+pub fn lockages_in(tab: BrowserTab, lane: Str) -> Text {
+  tab.texts(css("#lane-{lane} .lockage > :not(svg, .room)")).join(" ")
+}
