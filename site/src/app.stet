@@ -1,8 +1,8 @@
 import widgets/toasts
 import ./board/arrivals { Arrivals }
+import ./board/drag { CarriedShip }
 import ./board/hand
-import ./board/lanes { LaneColumn }
-import ./rules/canal { Lane }
+import ./board/lanes { Lanes }
 
 view Page() {
   <div class="page" on.keydown.escape={hand.let_go()}>
@@ -10,9 +10,10 @@ view Page() {
     <main>
       <div class="board">
         <Arrivals/>
-        for lane in Lane.all { <LaneColumn lane={lane}/> }
+        <Lanes/>
       </div>
     </main>
+    <CarriedShip/>
     <toasts.ToastList/>
   </div>
 }

@@ -5,6 +5,7 @@ import ../rules/canal { Ship }
 import ../rules/passage
 import ../ship_shape { ShipPicture }
 import ../words
+import ./drag
 import ./hand
 import ./ship_button { ShipButton }
 
@@ -20,7 +21,11 @@ pub view Arrivals() {
       for ship in @ships { <li><Arrival ship={ship}/></li> }
     </ul>
     if hand.held is some(ship) and desk.plan.has(ship.id) {
-      <button class="plain tray send-back" on.click={hand.send_back()}>
+      <button
+        class="plain tray send-back"
+        class.aimed={drag.aim == :arrivals}
+        on.click={hand.send_back()}
+      >
         "Send {ship.name} back"
       </button>
     } else if @ships.is_empty() {

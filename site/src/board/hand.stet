@@ -14,6 +14,10 @@ pub fn is_holding(ship: Ship) -> Bool { @held?.id == ship.id }
 pub fn pick_up(ship: Ship) { @held = ship }
 pub fn let_go() { @held = none }
 
+pub fn is_already_at(ship: Ship, spot: Spot) -> Bool {
+  spot.joins and desk.plan.ships_at(spot).has(ship)
+}
+
 pub fn preview(ship: Ship, spot: Spot) -> Preview {
   moved = plan_with([ship], spot) catch reason { return :refused(words.refusal(reason, spot.lane)) }
   :allowed(Schedule(moved, desk.day.opening).cost().minus(desk.cost))
@@ -22,7 +26,7 @@ pub fn preview(ship: Ship, spot: Spot) -> Preview {
 // A ship that's refused stays in hand, so that another spot can be tried.
 pub fn put_at(spot: Spot) {
   ship = @held else return
-  move([ship], spot)
+  if is_already_at(ship, spot) { let_go() } else { move([ship], spot) }
 }
 
 pub fn move(ships: [Ship], spot: Spot) {

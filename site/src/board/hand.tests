@@ -1,14 +1,7 @@
-import test_tabs { BrowserTab, css, open_tab }
-import ../steps { arrivals, lockages_in, put, ship, ships_in }
+import test_tabs { css }
+import ../steps { arrivals, lockages_in, put, ship, ships_in, two_going_up }
 
 with test_tabs
-
-fn two_going_up() -> BrowserTab {
-  tab = open_tab("/")
-  put(tab, "Marigold", "last in the narrow lane")
-  put(tab, "Osprey", "last in the narrow lane")
-  tab
-}
 
 test "the arrivals give each ship's time, size and way" {
   tab = two_going_up()

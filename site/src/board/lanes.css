@@ -1,5 +1,19 @@
-.lane { min-width: 0 }
-.turn { flex: 1; min-width: 0 }
+.lane { --chamber-height: calc(50px + 2rem); --last-spot-height: 64px; min-width: 0 }
+
+/* The list runs on under the last spot, so that a whole passage can be dropped there too. */
+.lane :global(.sortable) { gap: 0; min-height: 0; padding: 0 0 calc(var(--last-spot-height) + 26px) }
+.lane :global(.sortable-row) { position: relative; display: block; padding: 0; border: 0; background: none; box-shadow: none }
+.lane :global(.sortable-handle) {
+  position: absolute;
+  bottom: calc(var(--chamber-height) + 1px);
+  left: 0;
+  z-index: 1;
+  width: 28px;
+  min-width: 0;
+  height: 30px;
+  min-height: 0;
+  margin: 0;
+}
 
 /* A gap is always there, so that nothing shifts under the pointer when a ship is picked up. */
 .gap { position: relative; height: 20px; margin: 3px 0 }
@@ -8,8 +22,8 @@
   position: relative;
   display: grid;
   place-items: center;
-  height: 72px;
-  margin-top: 26px;
+  height: var(--last-spot-height);
+  margin-top: calc(-1 * var(--last-spot-height));
   border: 1px dashed var(--input);
   border-radius: var(--radius);
   color: var(--muted-foreground);
@@ -37,11 +51,13 @@
   border-radius: var(--radius);
   background: var(--card);
 }
+.passage header { padding-left: 27px }
 
 .chamber {
   position: relative;
   display: flex;
   gap: var(--clearance);
+  height: var(--chamber-height);
   border-inline: 4px solid var(--gate);
   border-radius: 0 0 var(--radius) var(--radius);
   background: linear-gradient(transparent 41px, var(--shallows) 0);

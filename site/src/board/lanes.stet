@@ -1,5 +1,6 @@
 // A lane's passages in order, with the empty lockages that the page has put between them.
 import icons { Icon }
+import extra/sortable
 import ../desk
 import ../rules/canal { Lane, end_clearance }
 import ../rules/lockages { Lockage, Turn }
@@ -7,12 +8,34 @@ import ../rules/passage { Passage }
 import ../rules/plan { Spot }
 import ../ship_shape { ShipPicture }
 import ../words
+import ./hand
 import ./ship_button { ShipButton }
 import ./spots { SpotButton }
 
-pub view LaneColumn(lane: Lane) {
-  live turns = lockages.turns(desk.plan.passages(lane), desk.schedule.lockages(lane))
+live turns =
+  Lane.all.map(lane => lockages.turns(desk.plan.passages(lane), desk.schedule.lockages(lane)))
 
+// A passage is known by its first ship.
+live board = sortable.board(
+  @turns,
+  turn => turn.passage.ships[0].id,
+  turn => "the passage of {words.names(turn.passage.ships)}",
+  on.move: move_passage(value),
+)
+
+fn move_passage(move: sortable.Move<Int>) {
+  ships = @turns[move.from.list][move.from.index].passage.ships
+
+  // A move counts places without the passage itself, and a spot counts them with it.
+  is_later = move.to.list == move.from.list and move.to.index > move.from.index
+  hand.move(ships, Spot { lane: Lane.all[move.to.list], index: move.to.index + Int(is_later) })
+}
+
+pub view Lanes() {
+  for lane in Lane.all { <LaneColumn lane={lane}/> }
+}
+
+view LaneColumn(lane: Lane) {
   <section id="lane-{lane.name}" class="lane" aria-label={lane.title}>
     <header class="column-head">
       <h2>{lane.title}</h2>
@@ -21,10 +44,17 @@ pub view LaneColumn(lane: Lane) {
         "opens at {desk.day.opening.level(lane).name} level"
       </p>
     </header>
-    for turn in @turns key turn.index { <TurnRow turn={turn}/> }
+    <sortable.Column
+      board={@board}
+      index={Int(lane)}
+      label="{lane.title}'s passages"
+      by_handle_only
+    >
+      view row(turn) { <TurnRow turn={turn}/> }
+    </sortable.Column>
     <div class="last-spot">
       "Drop a ship here for a new passage"
-      <SpotButton spot={Spot { lane, index: @turns.size }}/>
+      <SpotButton spot={Spot { lane, index: desk.plan.passages(lane).size }}/>
     </div>
   </section>
 }

@@ -1,8 +1,8 @@
 .spot {
   --tone: var(--primary);
   position: absolute;
-  inset: 0;
-  z-index: 1;
+  inset: -1px;
+  z-index: 2;
   display: grid;
   place-items: center;
   min-height: 0;
@@ -18,6 +18,8 @@
 .refused { --tone: var(--muted-foreground); color: var(--tone); font-weight: 400; cursor: not-allowed }
 .spot:is(:hover, :focus-visible, .aimed) { border-style: solid; background: var(--tone); color: var(--primary-foreground) }
 .refused:is(:hover, :focus-visible, .aimed) { --tone: var(--waste); color: var(--background) }
+
+.home { position: absolute; inset: 0; pointer-events: none }
 
 /* On a passage, the ships still show through, and the words sit in the corner. */
 .spot.joins { place-content: start end; padding: 3px; background: none }

@@ -2,18 +2,25 @@
 import ../desk
 import ../rules/plan { Spot }
 import ../words
+import ./drag
 import ./hand
 
 // It covers its parent for as long as a ship is held.
 pub view SpotButton(spot: Spot) {
   ship = hand.held else return
 
-  if spot.joins and desk.plan.ships_at(spot).has(ship) { return }
+  // A drag can end on the ship's own passage, but a click there is for the ship itself.
+  if hand.is_already_at(ship, spot) {
+    <div id={id_of(spot)} class="home"></div>
+    return
+  }
 
   preview = hand.preview(ship, spot)
 
   <button
+    id={id_of(spot)}
     class="plain spot"
+    class.aimed={drag.aim == :spot(spot)}
     class.joins={spot.joins}
     class.refused={preview is :refused(_)}
     aria-label="Put {ship.name} {words.place(desk.plan, spot)}"

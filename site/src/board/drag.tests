@@ -1,0 +1,68 @@
+import test_tabs { BrowserTab, css, open_tab, wait }
+import ../steps { arrivals, put, ship, ships_in, two_going_up }
+
+with test_tabs
+
+fn carry(tab: BrowserTab, name: Str, to: Str) {
+  tab.point_at(ship(name), 5.0, 5.0)
+  tab.pointer_down()
+  tab.point_at(css(to), 30.0, 8.0)
+  tab.point_at(css(to), 40.0, 10.0)
+}
+
+fn drop_on(tab: BrowserTab, name: Str, to: Str) {
+  carry(tab, name, to)
+  tab.pointer_up()
+}
+
+test "ships are dragged to a lane, into a passage, and back to the arrivals" {
+  tab = two_going_up()
+  drop_on(tab, "Wren", "#lane-wide .last-spot")
+  carry(tab, "Juniper", "#lane-wide .chamber")
+  expect tab.texts(css(".aimed")) == ["Share: +0 ML, +15 min"] and tab.is_visible(css(".carried"))
+  tab.pointer_up()
+  expect ships_in(tab, "wide") == ["Wren", "Juniper"] and tab.count(css("#lane-wide .passage")) == 1
+  drop_on(tab, "Wren", "#arrivals")
+  expect arrivals(tab) == ["Calypso", "Atlas", "Wren"]
+}
+
+test "a ship is dragged between two passages" {
+  tab = two_going_up()
+  drop_on(tab, "Calypso", ".unloaded")
+  expect ships_in(tab, "narrow") == ["Marigold", "Calypso", "Osprey"]
+}
+
+test "a drag that's refused, missed, canceled or ends where it began changes nothing" {
+  tab = two_going_up()
+  drop_on(tab, "Osprey", "#ship-0")
+  drop_on(tab, "Osprey", "h1")
+  drop_on(tab, "Osprey", "#ship-1")
+  carry(tab, "Osprey", "#lane-wide .last-spot")
+  tab.press("escape")
+  tab.pointer_up()
+  expect ships_in(tab, "narrow") == ["Marigold", "Osprey"]
+  expect tab.count(css(".toast")) == 1 and tab.count(css(".spot, .carried")) == 0
+}
+
+test "a finger rests on a ship to lift it, and an interrupted touch drops nothing" {
+  tab = two_going_up()
+  is_interrupted = each(true, false)
+  tab.finger_down(ship("Calypso"), 5.0, 5.0)
+  wait(1s)
+  tab.finger_move(css("#lane-wide .last-spot"), 40.0, 10.0)
+  if is_interrupted { tab.cancel_touch() } else { tab.finger_up() }
+  expect ships_in(tab, "wide").has("Calypso") == not is_interrupted
+  expect tab.count(css(".spot")) == 0
+}
+
+test "a whole passage moves by its handle, unless the other lane is too small" {
+  tab = two_going_up()
+  put(tab, "Atlas", "last in the wide lane")
+  tab.focus("Move the passage of Marigold")
+  for key in ["space", "down", "space"] { tab.press(key) }
+  expect ships_in(tab, "narrow") == ["Osprey", "Marigold"]
+  tab.focus("Move the passage of Atlas")
+  for key in ["space", "left", "space"] { tab.press(key) }
+  expect ships_in(tab, "wide") == ["Atlas"]
+  expect tab.is_visible("Atlas can't go there. Too wide: the limit is 36 m.")
+}
