@@ -24,7 +24,8 @@
 .masthead { display: flex; flex-wrap: wrap; align-items: center; gap: 8px 28px; padding: 14px 0 }
 h1 { margin: 0; font-size: 1.5rem }
 h1 em { color: var(--primary-text); font-weight: 400 }
-h2 { margin: 0; font-size: 1.1rem }
+h2 { margin: 0; font: 700 1.15rem / 1.3 var(--font-heading) }
 
-.board { display: grid; grid-template-columns: 224px 33fr 40fr; gap: 20px }
+.board { display: grid; grid-template-columns: 208px 33fr 40fr 280px; gap: 20px }
+.ledger { position: sticky; top: 12px; display: grid; gap: 18px; align-self: start }
 .column-head p { margin: 0; color: var(--muted-foreground); font-size: 0.78rem }

@@ -3,6 +3,8 @@ import ./board/arrivals { Arrivals }
 import ./board/drag { CarriedShip }
 import ./board/hand
 import ./board/lanes { Lanes }
+import ./ledger/advice { Advice }
+import ./ledger/totals { Totals }
 
 view Page() {
   <div class="page" on.keydown.escape={hand.let_go()}>
@@ -11,6 +13,7 @@ view Page() {
       <div class="board">
         <Arrivals/>
         <Lanes/>
+        <aside class="ledger"><Totals/><Advice/></aside>
       </div>
     </main>
     <CarriedShip/>

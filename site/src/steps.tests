@@ -26,3 +26,13 @@ pub fn ships_in(tab: BrowserTab, lane: Str) -> List<Text> {
 pub fn lockages_in(tab: BrowserTab, lane: Str) -> Text {
   tab.texts(css("#lane-{lane} .lockage > :not(svg, .room)")).join(" ")
 }
+
+pub fn totals(tab: BrowserTab) -> List<Text> { tab.texts(css("#water p, #waiting p, #verdict")) }
+
+// Plans the rest of the first day as well as it can be, from `two_going_up`.
+pub fn finish_first_day(tab: BrowserTab) {
+  put(tab, "Calypso", "before Osprey in the narrow lane")
+  put(tab, "Atlas", "last in the wide lane")
+  put(tab, "Wren", "last in the narrow lane")
+  put(tab, "Juniper", "with Wren in the narrow lane")
+}

@@ -10,6 +10,13 @@ pub type Preview = allowed(change: Cost) | refused(reason: Text)
 
 pub var held: Ship? = none
 
+// The ship in hand belongs to the board as it was, so it's let go if anything else changes that.
+task let_go_at_changes {
+  restart on desk.day, desk.plan
+
+  let_go()
+}
+
 pub fn is_holding(ship: Ship) -> Bool { @held?.id == ship.id }
 pub fn pick_up(ship: Ship) { @held = ship }
 pub fn let_go() { @held = none }

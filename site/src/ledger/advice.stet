@@ -1,0 +1,47 @@
+// Offers the moves that would save water.
+import ../desk
+import ../rules/suggestions { Suggestion }
+import ../words
+
+pub view Advice() {
+  live found = suggestions.for_plan(desk.plan, desk.day.opening)
+
+  <section id="advice" aria-label="Ways to save water" tabindex="-1">
+    <h2>"Ways to save water"</h2>
+    if desk.plan.is_empty() {
+      <p class="muted">"Suggestions appear here as you plan."</p>
+    } else if @found.is_empty() {
+      <p class="muted">"No single move would save water."</p>
+    }
+    for suggestion in @found key describe(suggestion) {
+      <article>
+        <p>{describe(suggestion)}</p>
+        <small>
+          <b>"Saves {words.water(-suggestion.change.water)}"</b>
+          " {effect_on_waiting(suggestion.change.waiting)}"
+        </small>
+        // The second click of a double click would land on the next suggestion.
+        <button
+          class="small"
+          aria-label="Apply: {describe(suggestion)}"
+          on.click={if event.click_count < 2 { desk.adopt(suggestion.plan) }}
+        >
+          "Apply"
+        </button>
+      </article>
+    }
+  </section>
+}
+
+fn describe(suggestion: Suggestion) -> Text {
+  "Put {words.names(suggestion.ships)} {words.place(desk.plan, suggestion.spot)}"
+}
+
+fn effect_on_waiting(minutes: Int) -> Text {
+  if minutes == 0 { return "with no more waiting" }
+  if minutes < 0 {
+    "and {words.minutes(-minutes)} of waiting"
+  } else {
+    "for {words.minutes(minutes)} more waiting"
+  }
+}

@@ -1,0 +1,30 @@
+import test_tabs { css }
+import ../steps { put, ships_in, totals, two_going_up }
+
+with test_tabs
+
+test "a suggestion does what it says, and saves what it says" {
+  tab = two_going_up()
+  put(tab, "Calypso", "last in the narrow lane")
+  expect totals(tab)[..2] == ["240 of 500 ML", "65 of 90 min"]
+  expect tab.texts(css("#advice small"))[0] == "Saves 120 ML and 20 min of waiting"
+  tab.click("Apply: Put Osprey last in the narrow lane")
+  expect ships_in(tab, "narrow") == ["Marigold", "Calypso", "Osprey"]
+  expect totals(tab)[..2] == ["120 of 500 ML", "45 of 90 min"]
+  expect tab.is_visible("No single move would save water.")
+}
+
+test "a suggestion owns up to the waiting that it adds" {
+  tab = two_going_up()
+  put(tab, "Wren", "last in the wide lane")
+  expect tab.texts(css("#advice p"))[0] == "Put Wren before Osprey in the narrow lane"
+  expect tab.texts(css("#advice small"))[0] == "Saves 200 ML for 75 min more waiting"
+}
+
+test "a double click applies one suggestion" {
+  tab = two_going_up()
+  put(tab, "Calypso", "last in the wide lane")
+  put(tab, "Wren", "last in the wide lane")
+  tab.double_click("Apply: Put Calypso before Osprey in the narrow lane")
+  expect ships_in(tab, "wide") == ["Wren"]
+}

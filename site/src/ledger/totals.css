@@ -1,0 +1,24 @@
+.totals {
+  display: grid;
+  gap: 12px;
+  padding: 14px 16px;
+  border: 1px solid var(--border);
+  border-radius: 12px;
+  background: var(--card);
+}
+.total { display: flex; flex-wrap: wrap; align-content: start; align-items: baseline; justify-content: space-between }
+h2 { font-size: 1rem }
+p { margin: 0; color: var(--muted-foreground) }
+b { color: var(--foreground); font: 700 1.7rem / 1.1 var(--font-heading); font-variant-numeric: lining-nums }
+.over b, small { color: var(--waste) }
+
+svg[preserveAspectRatio] { width: 100%; height: 16px; overflow: visible }
+rect { transition: width 0.3s, x 0.3s }
+.track { fill: var(--border) }
+.used { fill: var(--lake) }
+#waiting .used { fill: #d9a441 }
+.wasted { fill: var(--waste) }
+line { stroke: var(--foreground); stroke-width: 2; vector-effect: non-scaling-stroke }
+
+#verdict { display: flex; align-items: center; gap: 8px; color: var(--foreground); font-weight: 600 }
+#verdict.met { padding: 8px 10px; border-radius: var(--radius); background: var(--primary); color: var(--primary-foreground) }

@@ -1,0 +1,54 @@
+// The water and the waiting so far, against the day's budget.
+import icons { Icon }
+import ../desk
+import ../rules/day { Verdict }
+import ../words
+
+pub view Totals() {
+  live budget = desk.day.budget
+  live wasted = desk.schedule.wasted_water()
+  live verdict = desk.day.judge(desk.plan)
+
+  <section class="totals" aria-label="Totals">
+    <div id="water" class="total" class.over={desk.cost.water > @budget.water}>
+      <h2>"Lake water"</h2>
+      <p><b>{desk.cost.water.with_commas()}</b>" of {words.water(@budget.water)}"</p>
+      <Gauge used={desk.cost.water} limit={@budget.water} wasted={@wasted}/>
+      if @wasted > 0 {
+        <small>"{words.water(@wasted)} of it carries no ship"</small>
+      }
+    </div>
+    <div id="waiting" class="total" class.over={desk.cost.waiting > @budget.waiting}>
+      <h2>"Waiting"</h2>
+      <p><b>{desk.cost.waiting.with_commas()}</b>" of {words.minutes(@budget.waiting)}"</p>
+      <Gauge used={desk.cost.waiting} limit={@budget.waiting}/>
+    </div>
+    <p id="verdict" role="status" class.met={@verdict == :met}>
+      if @verdict == :met { <Icon name={icons.circle_check}/> }
+      {describe(@verdict)}
+    </p>
+  </section>
+}
+
+// The bar goes a little past the limit, and further if that's overrun.
+view Gauge(used: Int, limit: Int, wasted: Int = 0) {
+  full = max(1, max(used, limit + limit / 4))
+
+  <svg viewBox="0 0 {full} 16" preserveAspectRatio="none" aria-hidden="true">
+    <rect class="track" y="3" width={full} height="10"/>
+    <rect class="used" y="3" width={used} height="10"/>
+    <rect class="wasted" y="3" x={used - wasted} width={wasted} height="10"/>
+    <line x1={limit} x2={limit} y2="16"/>
+  </svg>
+}
+
+fn describe(verdict: Verdict) -> Text {
+  match verdict {
+    :no_ships => "No ships are expected."
+    :unfinished(left) => "{left.with_noun("ship", "ships")} still to plan."
+    :too_much_water(over) => "{words.water(over)} over the allowance."
+    :too_much_waiting(over) =>
+      "Within the allowance, but the ships wait {words.minutes(over)} too long."
+    :met => "Every ship is through, within both limits."
+  }
+}
