@@ -20,10 +20,8 @@
 .from-lake { --way: light-dark(#3d479e, #9fa9f5) }
 
 .page { max-width: 1500px; margin: 0 auto; padding: 0 24px 48px }
+.day { margin: 0; padding: 0 }
 
-.masthead { display: flex; flex-wrap: wrap; align-items: center; gap: 8px 28px; padding: 14px 0 }
-h1 { margin: 0; font-size: 1.5rem }
-h1 em { color: var(--primary-text); font-weight: 400 }
 h2 { margin: 0; font: 700 1.15rem / 1.3 var(--font-heading) }
 
 .board { display: grid; grid-template-columns: 208px 33fr 40fr 280px; gap: 20px }

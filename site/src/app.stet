@@ -1,20 +1,48 @@
+import widgets/shortcuts { Command }
+import widgets/tabs
 import widgets/toasts
 import ./board/arrivals { Arrivals }
 import ./board/drag { CarriedShip }
 import ./board/hand
 import ./board/lanes { Lanes }
+import ./desk
 import ./ledger/advice { Advice }
 import ./ledger/totals { Totals }
+import ./masthead { Briefing, Masthead }
+
+type Shortcut = undo | redo | let_go
+
+const commands: List<Command<Shortcut>> = [
+  Command { id: :undo, label: "Undo", keys: "mod+z" },
+  Command { id: :redo, label: "Redo", keys: "mod+shift+z" },
+  Command { id: :let_go, label: "Let go of a ship", keys: "escape" },
+]
+
+fn run(shortcut: Shortcut) {
+  match shortcut {
+    :undo => desk.step_back()
+    :redo => desk.step_forward()
+    :let_go => hand.let_go()
+  }
+}
 
 view Page() {
-  <div class="page" on.keydown.escape={hand.let_go()}>
-    <header class="masthead"><h1>"Lockages " <em>"&"</em> " Lake Water"</h1></header>
+  var listener = shortcuts.Listener()
+
+  <div
+    class="page"
+    on.keydown={if @listener.press(event, commands) is some(shortcut) { run(shortcut) }}
+  >
+    <Masthead/>
     <main>
-      <div class="board">
-        <Arrivals/>
-        <Lanes/>
-        <aside class="ledger"><Totals/><Advice/></aside>
-      </div>
+      <tabs.Panel id="days" class="day">
+        <Briefing/>
+        <div class="board">
+          <Arrivals/>
+          <Lanes/>
+          <aside class="ledger"><Totals/><Advice/></aside>
+        </div>
+      </tabs.Panel>
     </main>
     <CarriedShip/>
     <toasts.ToastList/>

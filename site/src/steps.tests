@@ -1,12 +1,8 @@
 // What the page tests do and read, in a scheduler's terms.
 import test_tabs { BrowserTab, css, open_tab }
 
-pub fn two_going_up() -> BrowserTab {
-  tab = open_tab("/")
-  put(tab, "Marigold", "last in the narrow lane")
-  put(tab, "Osprey", "last in the narrow lane")
-  tab
-}
+// A first visit has Marigold and then Osprey going up the narrow lane.
+pub fn two_going_up() -> BrowserTab { open_tab("/") }
 
 pub fn ship(name: Str) -> Text { css(".ship strong", text: name) }
 

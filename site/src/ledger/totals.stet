@@ -27,6 +27,11 @@ pub view Totals() {
       if @verdict == :met { <Icon name={icons.circle_check}/> }
       {describe(@verdict)}
     </p>
+    if @verdict == :met and desk.lesson.next() is some(next) {
+      <button on.click={desk.open(next)}>
+        "Next day: {next.title}"<Icon name={icons.arrow_right}/>
+      </button>
+    }
   </section>
 }
 

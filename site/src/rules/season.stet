@@ -20,6 +20,8 @@ pub table brief(lesson: Lesson) -> Str {
   :drought     => "The lake has never been lower, and the city drinks from it too. Someone must wait."
 }
 
+pub fn Lesson.next(self) -> Lesson? { Lesson.all.get(Int(self) + 1) }
+
 pub fn Lesson.day(self) -> Day {
   listed = arrivals(self)
   ships = List.filled_by(listed.size, id => {

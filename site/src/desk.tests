@@ -1,0 +1,67 @@
+import test_tabs { css, open_blank_tab, open_tab }
+import ./steps { arrivals, finish_first_day, put, ship, ships_in, totals, two_going_up }
+
+with test_tabs
+
+test "each day keeps its own plan, through a reload" {
+  tab = two_going_up()
+  tab.click("Small craft")
+  expect totals(tab) == ["0 of 350 ML", "0 of 120 min", "8 ships still to plan."]
+  put(tab, "Pipit", "last in the narrow lane")
+  put(tab, "Coral", "with Pipit in the narrow lane")
+  tab.reload()
+  expect totals(tab) == ["120 of 350 ML", "20 of 120 min", "6 ships still to plan."]
+  tab.click("Last rains")
+  expect ships_in(tab, "narrow") == ["Marigold", "Osprey"]
+}
+
+test "a day that's passed gets a tick, and leads to the next" {
+  tab = two_going_up()
+  expect tab.count(css(".passed")) == 0
+  finish_first_day(tab)
+  tab.click("Next day: Small craft")
+  expect tab.count(css(".passed")) == 1 and arrivals(tab)[0] == "Pipit"
+  expect tab.is_disabled("Undo")
+}
+
+test "clearing the plan is undone and redone, by the buttons or the keys" {
+  tab = two_going_up()
+  uses_keys = each(true, false)
+  tab.click("Clear")
+  expect arrivals(tab).size == 6 and tab.is_disabled("Clear")
+  if uses_keys { tab.press("ctrl+z") } else { tab.click("Undo") }
+  expect ships_in(tab, "narrow") == ["Marigold", "Osprey"] and tab.is_disabled("Undo")
+  if uses_keys { tab.press("ctrl+shift+z") } else { tab.click("Redo") }
+  expect arrivals(tab).size == 6
+}
+
+test "putting a ship where it was leaves nothing to undo" {
+  tab = two_going_up()
+  put(tab, "Osprey", "last in the narrow lane")
+  expect tab.is_disabled("Undo") and tab.count(css(".spot")) == 0
+}
+
+test "a ship in hand isn't carried into another day" {
+  tab = two_going_up()
+  tab.click("Clear")
+  tab.click(ship("Wren"))
+  tab.click("Giants")
+  expect tab.count(css(".spot")) == 0
+}
+
+test "two tabs work on different days, and neither undoes the other's work" {
+  (first, second) = (two_going_up(), open_tab("/"))
+  put(first, "Atlas", "last in the wide lane")
+  second.click("Giants")
+  put(second, "Plover", "last in the narrow lane")
+  expect first.is_disabled("Undo") and ships_in(first, "wide") == ["Atlas"]
+  put(first, "Wren", "last in the wide lane")
+  expect ships_in(second, "narrow") == ["Plover"]
+}
+
+test "saved text that can't be read gives a first visit" {
+  tab = open_blank_tab()
+  tab.store(:local, "desk", "[oops")
+  tab.visit("/")
+  expect ships_in(tab, "narrow") == ["Marigold", "Osprey"]
+}

@@ -1,0 +1,28 @@
+// A plan as it's saved, which is just its ships' ids.
+import ./canal { Lane, Ship }
+import ./plan { Plan, Spot }
+
+pub data Sketch { narrow: List<List<Int>> = [], wide: List<List<Int>> = [] }
+
+pub fn Sketch.new(plan: Plan) -> Sketch {
+  Sketch { narrow: plan.ids(:narrow), wide: plan.ids(:wide) }
+}
+
+// Each ship is placed afresh, so that nothing which was saved can get round the rules. One that's
+// refused is left among the arrivals.
+pub fn Sketch.plan_for(self, ships: [Ship]) -> Plan {
+  var plan = Plan()
+  for ids in @narrow { add_passage(edit plan, :narrow, ids, ships) }
+  for ids in @wide { add_passage(edit plan, :wide, ids, ships) }
+  plan
+}
+
+fn add_passage(edit plan: Plan, lane: Lane, ids: [Int], ships: [Ship]) {
+  index = plan.passages(lane).size
+  for id in ids {
+    ship = ships.first_where(it => it.id == id) else continue
+    if plan.has(id) { continue }
+    spot = Spot { lane, index, joins: plan.passages(lane).size > index }
+    plan.place([ship], spot) catch _ { continue }
+  }
+}
