@@ -24,6 +24,14 @@
 
 h2 { margin: 0; font: 700 1.15rem / 1.3 var(--font-heading) }
 
+.replay {
+  margin-bottom: 18px;
+  overflow: hidden;
+  border: 1px solid var(--border);
+  border-radius: 12px;
+  background: var(--card);
+}
+
 .board { display: grid; grid-template-columns: 208px 33fr 40fr 280px; gap: 20px }
 .ledger { position: sticky; top: 12px; display: grid; gap: 18px; align-self: start }
 .column-head p { margin: 0; color: var(--muted-foreground); font-size: 0.78rem }

@@ -9,6 +9,7 @@ import ./desk
 import ./ledger/advice { Advice }
 import ./ledger/totals { Totals }
 import ./masthead { Briefing, Masthead }
+import ./replay/timeline { Timeline }
 
 type Shortcut = undo | redo | let_go
 
@@ -37,6 +38,7 @@ view Page() {
     <main>
       <tabs.Panel id="days" class="day">
         <Briefing/>
+        <section class="replay" aria-label="The day at the lock"><Timeline/></section>
         <div class="board">
           <Arrivals/>
           <Lanes/>

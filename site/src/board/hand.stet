@@ -1,6 +1,7 @@
 // The ship that the scheduler has picked up, and what putting it down would do.
 import widgets/toasts
 import ../desk
+import ../replay/playback
 import ../rules/canal { Ship }
 import ../rules/plan { Plan, Spot }
 import ../rules/schedule { Cost, Schedule }
@@ -43,6 +44,7 @@ pub fn move(ships: [Ship], spot: Spot) {
   }
 
   desk.adopt(moved)
+  playback.follow(ships[0], spot.lane)
   let_go()
 }
 
