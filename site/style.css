@@ -31,6 +31,7 @@ h2 { margin: 0; font: 700 1.15rem / 1.3 var(--font-heading) }
   border-radius: 12px;
   background: var(--card);
 }
+.pictures { display: grid; grid-template-columns: 1fr 1fr; gap: 3px }
 
 .board { display: grid; grid-template-columns: 208px 33fr 40fr 280px; gap: 20px }
 .ledger { position: sticky; top: 12px; display: grid; gap: 18px; align-self: start }

@@ -9,7 +9,9 @@ import ./desk
 import ./ledger/advice { Advice }
 import ./ledger/totals { Totals }
 import ./masthead { Briefing, Masthead }
+import ./replay/lock_picture { LockPicture }
 import ./replay/timeline { Timeline }
+import ./rules/canal { Lane }
 
 type Shortcut = undo | redo | let_go
 
@@ -38,7 +40,12 @@ view Page() {
     <main>
       <tabs.Panel id="days" class="day">
         <Briefing/>
-        <section class="replay" aria-label="The day at the lock"><Timeline/></section>
+        <section class="replay" aria-label="The day at the lock">
+          <div class="pictures" style.--dryness="{Int(desk.lesson) * 25}%">
+            for lane in Lane.all { <LockPicture lane={lane}/> }
+          </div>
+          <Timeline/>
+        </section>
         <div class="board">
           <Arrivals/>
           <Lanes/>

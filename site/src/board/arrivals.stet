@@ -41,7 +41,7 @@ view Arrival(ship: Ship) {
     <span class="picture" style.width="{ship.length / 4}%"><ShipPicture ship={ship}/></span>
     <small>
       "{ship.length} × {ship.beam} m"
-      if not passage.fits_alone(ship, :narrow) { ", wide lane only" }
+      if not passage.fits_alone(ship, :narrow) { ", wide only" }
     </small>
     <small class="way">
       if ship.from == :sea {

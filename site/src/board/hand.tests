@@ -8,7 +8,7 @@ test "the arrivals give each ship's time, size and way" {
   expect arrivals(tab) == ["Calypso", "Atlas", "Wren", "Juniper"]
   expect tab.texts(css("#arrivals time")) == ["06:40", "07:00", "07:30", "07:45"]
   expect tab.texts(css("#arrivals small"))[..4]
-    == ["220 × 28 m", "Down", "330 × 45 m, wide lane only", "Down"]
+    == ["220 × 28 m", "Down", "330 × 45 m, wide only", "Down"]
 }
 
 test "an empty drain is inserted, and goes when a ship takes its place" {

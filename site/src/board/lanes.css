@@ -13,6 +13,7 @@
   height: 30px;
   min-height: 0;
   margin: 0;
+  padding: 0;
 }
 
 /* A gap is always there, so that nothing shifts under the pointer when a ship is picked up. */

@@ -20,6 +20,7 @@ pub live first = max(0, (@moments.min() else 0) - approach_minutes) / 30 * 30
 pub live last = ((@moments.max() else 0) + approach_minutes).ceil_div(30) * 30
 
 pub live now = (@chosen else @best_view).clamp(F64(@first), F64(@last))
+pub live minute = @now.floor().to_int() else panic("the time is within the day")
 pub live is_playing = @playing_until is not none
 
 // A day opens in the middle of its last passage, or else with all its ships at anchor.

@@ -8,7 +8,6 @@ import ../words
 import ./playback
 
 live span = playback.last - playback.first
-live minute = playback.now.floor().to_int() else panic("the time is within the day")
 
 pub view Timeline() {
   <div class="timeline">
@@ -20,7 +19,7 @@ pub view Timeline() {
         <Icon name={if playback.is_playing { icons.pause } else { icons.play }}/>
         if playback.is_playing { "Pause" } else { "Play" }
       </button>
-      <time id="clock">{words.clock(@minute)}</time>
+      <time id="clock">{words.clock(playback.minute)}</time>
     </div>
     <div class="names" aria-hidden="true">
       for lane in Lane.all { <small>{lane.name}</small> }
@@ -32,10 +31,10 @@ pub view Timeline() {
       <input
         type="range"
         aria-label="Time of day"
-        aria-valuetext={words.clock(@minute)}
+        aria-valuetext={words.clock(playback.minute)}
         min={playback.first}
         max={playback.last}
-        value={@minute}
+        value={playback.minute}
         on.input={playback.go_to(value)}
       />
     </div>

@@ -27,6 +27,10 @@ pub fn Plan.bookings(self, id: Int) -> Int { bookings_in(@narrow, id) + bookings
 pub fn Plan.has(self, id: Int) -> Bool { @bookings(id) > 0 }
 pub fn Plan.is_empty(self) -> Bool { @narrow.is_empty() and @wide.is_empty() }
 
+pub fn Plan.lane_of(self, id: Int) -> Lane? {
+  Lane.all.first_where(lane => bookings_in(@passages(lane), id) > 0)
+}
+
 // Every spot in a lane, from first to last.
 pub fn Plan.spots(self, lane: Lane) -> List<Spot> {
   List.filled_by(2 * @passages(lane).size + 1, at => Spot {
