@@ -36,3 +36,13 @@ h2 { margin: 0; font: 700 1.15rem / 1.3 var(--font-heading) }
 .board { display: grid; grid-template-columns: 208px 33fr 40fr 280px; gap: 20px }
 .ledger { position: sticky; top: 12px; display: grid; gap: 18px; align-self: start }
 .column-head p { margin: 0; color: var(--muted-foreground); font-size: 0.78rem }
+
+.review {
+  display: grid;
+  grid-template-columns: 1fr 1fr;
+  gap: 28px 40px;
+  margin-top: 32px;
+  padding-top: 22px;
+  border-top: 1px solid var(--border);
+}
+.review > section { display: grid; grid-template-columns: 100%; align-content: start; gap: 10px; min-width: 0 }

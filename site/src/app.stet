@@ -11,6 +11,8 @@ import ./ledger/totals { Totals }
 import ./masthead { Briefing, Masthead }
 import ./replay/lock_picture { LockPicture }
 import ./replay/timeline { Timeline }
+import ./review/best_plans { BestPlans }
+import ./review/ship_log { ShipLog }
 import ./rules/canal { Lane }
 
 type Shortcut = undo | redo | let_go
@@ -51,6 +53,7 @@ view Page() {
           <Lanes/>
           <aside class="ledger"><Totals/><Advice/></aside>
         </div>
+        <div class="review"><ShipLog/><BestPlans/></div>
       </tabs.Panel>
     </main>
     <CarriedShip/>

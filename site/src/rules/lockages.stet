@@ -8,7 +8,8 @@ pub data Lockage { from: Level, ships: List<Ship>, starts: Int, ends: Int }
 pub fn Lockage.to(self) -> Level { @from.other() }
 pub fn Lockage.is_drain(self) -> Bool { @from == :lake }
 pub fn Lockage.is_empty(self) -> Bool { @ships.is_empty() }
-pub fn Lockage.waiting(self) -> Int { @ships.sum(ship => @starts - ship.arrives) }
+pub fn Lockage.wait_of(self, ship: Ship) -> Int { @starts - ship.arrives }
+pub fn Lockage.waiting(self) -> Int { @ships.sum(ship => @wait_of(ship)) }
 
 // Where the water stands once these lockages are over.
 pub fn level_after(opening: Level, lockages: [Lockage]) -> Level {
