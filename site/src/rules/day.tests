@@ -2,25 +2,46 @@ import ./helpers { down, plan_of, up }
 
 fn day_with(water: Int, waiting: Int) -> Day {
   Day {
-    ships: [down(2, arrives: 370), up(1)],
+    ships: [down(1, arrives: 370), up(2)],
     opening: Opening { narrow: :sea, wide: :sea },
     budget: Cost { water, waiting },
   }
 }
 
 test "a plan may use all of the budget, and no more" {
-  plan = plan_of([[up(1)], [down(2, arrives: 370)]])
+  plan = plan_of([[up(2)], [down(1, arrives: 370)]])
   expect day_with(120, 25).judge(plan) == :met
   expect day_with(119, 25).judge(plan) == :too_much_water(1)
   expect day_with(120, 24).judge(plan) == :too_much_waiting(1)
 }
 
 test "leaving ships out doesn't meet the targets" {
-  expect day_with(500, 500).judge(plan_of([[up(1)]])) == :unfinished(1)
+  expect day_with(500, 500).judge(plan_of([[up(2)]])) == :unfinished(1)
   expect Day { ..day_with(500, 500), ships: [] }.judge(Plan()) == :no_ships
 }
 
 test "the ships still to plan are in order of arrival" {
-  expect day_with(0, 0).unplanned(Plan()).map(ship => ship.id) == [1, 2]
-  expect day_with(0, 0).unplanned(plan_of([[up(1)]])).map(ship => ship.id) == [2]
+  expect day_with(0, 0).unplanned(Plan()).map(ship => ship.id) == [2, 1]
+  expect day_with(0, 0).unplanned(plan_of([[up(2)]])).map(ship => ship.id) == [1]
+}
+
+test "a ship is added only if some lane could take it" {
+  var day = day_with(0, 0)
+  expect day.add(up(7, length: 49)) fails Unwelcome.too_short
+  expect day.add(up(7, length: 381)) fails Unwelcome.too_long
+  expect day.add(up(7, beam: 47)) fails Unwelcome.too_wide
+  day.add(up(7, length: 380, beam: 46))
+  expect day.ships.map(ship => ship.id) == [1, 2, 3]
+}
+
+test "a ship needs a short name of its own" {
+  var day = day_with(0, 0)
+  expect day.add(Ship { ..up(7), name: each("", "x".repeat(17)) }) fails Unwelcome.bad_name
+  expect day.add(Ship { ..up(7), name: "SHIP 1" }) fails Unwelcome.name_taken
+}
+
+test "a day takes twenty ships" {
+  var day = day_with(0, 0)
+  for id in 3..=20 { day.add(up(id)) }
+  expect day.add(up(21)) fails Unwelcome.day_is_full
 }
