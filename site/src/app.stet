@@ -43,7 +43,7 @@ view Page() {
       <tabs.Panel id="days" class="day">
         <Briefing/>
         <section class="replay" aria-label="The day at the lock">
-          <div class="pictures" style.--dryness="{Int(desk.lesson) * 25}%">
+          <div class="pictures" style.--dryness="{min(100, Int(desk.lesson) * 25)}%">
             for lane in Lane.all { <LockPicture lane={lane}/> }
           </div>
           <Timeline/>

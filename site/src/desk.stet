@@ -3,13 +3,14 @@
 import json { Json }
 import storage
 import extra/undo { History }
+import ./rules/day { Day }
 import ./rules/plan { Plan }
 import ./rules/schedule { Schedule }
 import ./rules/season { Lesson }
 import ./rules/sketch { Sketch }
 
 // Each day's plan is kept under the day's name.
-data Saved { plans: Map<Text, Sketch> }
+data Saved { plans: Map<Text, Sketch>, own_day: Day? = none }
 Saved is Json
 
 live store = storage.slot("desk", first_visit(), on.outside_change: @history.clear())
@@ -20,11 +21,11 @@ live opened = storage.slot<Text>("day", "last_rains", area: :tab)
 var history = History<Saved>.new()
 
 pub live lesson = Lesson.from_name(@opened.value) else :last_rains
-pub live day = @lesson.day()
+pub live day = day_for(@lesson)
 pub live plan = plan_for(@lesson)
 pub live schedule = Schedule(@plan, @day.opening)
 pub live cost = @schedule.cost()
-pub live passed = Lesson.all.filter(it => it.day().judge(plan_for(it)) == :met)
+pub live passed = Lesson.all.filter(it => day_for(it).judge(plan_for(it)) == :met)
 pub live can_undo = @history.can_undo()
 pub live can_redo = @history.can_redo()
 
@@ -35,8 +36,12 @@ fn first_visit() -> Saved {
   Saved { plans }
 }
 
+fn day_for(chosen: Lesson) -> Day {
+  if chosen == :own_day and @store.value.own_day is some(own) { own } else { chosen.day() }
+}
+
 fn plan_for(chosen: Lesson) -> Plan {
-  @store.value.plans.get(chosen.name)?.plan_for(chosen.day().ships) else Plan()
+  @store.value.plans.get(chosen.name)?.plan_for(day_for(chosen).ships) else Plan()
 }
 
 // Undo stops here, so that it never changes a day that isn't showing.
@@ -51,6 +56,21 @@ pub fn adopt(take next: Plan) {
   name = @lesson.name
   @history.record(@store.value)
   @store.change(saved => saved.plans[name] = Sketch(next))
+}
+
+// The plan is kept for the ships that remain.
+pub fn change_own_day(take next: Day) {
+  if next != @day { save_own_day(next, Sketch(@plan).plan_for(next.ships)) }
+}
+
+pub fn replace_own_day(next: Day) { save_own_day(next, Plan()) }
+
+fn save_own_day(next: Day, its_plan: Plan) {
+  @history.record(@store.value)
+  @store.change(saved => {
+    saved.own_day = next
+    saved.plans[Lesson.own_day.name] = Sketch(its_plan)
+  })
 }
 
 pub fn step_back() {

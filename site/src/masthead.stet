@@ -1,7 +1,9 @@
 // The title, the choice of day, and the buttons that act on the whole plan.
 import icons { Icon }
 import widgets/tabs
+import ./day_editor { DayEditor }
 import ./desk
+import ./rules/made_up_day
 import ./rules/plan { Plan }
 import ./rules/season { Lesson }
 
@@ -32,6 +34,7 @@ pub view Briefing() {
   <div class="briefing">
     <p>{season.brief(desk.lesson)}</p>
     <div class="tools">
+      if desk.lesson == :own_day { <OwnDayButtons/> }
       <button class="ghost small" disabled={not desk.can_undo} on.click={desk.step_back()}>
         <Icon name={icons.undo_2}/>"Undo"
       </button>
@@ -43,4 +46,19 @@ pub view Briefing() {
       </button>
     </div>
   </div>
+}
+
+view OwnDayButtons() {
+  var is_editing = false
+
+  <button class="primary small" on.click={@is_editing = true}>
+    <Icon name={icons.pencil}/>"Ships and limits"
+  </button>
+  <button
+    class="small"
+    on.click={desk.replace_own_day(made_up_day.from_seed(Random.below(1_000_000)))}
+  >
+    <Icon name={icons.dices}/>"Make up a day"
+  </button>
+  if @is_editing { <DayEditor on.close={@is_editing = false}/> }
 }

@@ -1,5 +1,5 @@
 // How the page words its times, costs and refusals.
-import ./rules/canal { Lane, Level, Ship }
+import ./rules/canal { Lane, Level, Ship, TimeOfDay }
 import ./rules/passage { Refusal }
 import ./rules/plan { Plan, Spot }
 import ./rules/schedule { Cost }
@@ -9,6 +9,12 @@ const minutes_in_day = 24 * 60
 pub fn clock(minutes: Int) -> Text {
   time = "{(minutes / 60 % 24).zero_pad(2)}:{(minutes % 60).zero_pad(2)}"
   if minutes < minutes_in_day { time } else { "{time} +{minutes / minutes_in_day}d" }
+}
+
+// Reads what a time field holds, such as "06:30".
+pub fn read_clock(text: Str) -> TimeOfDay? {
+  (hour, some(minute)) = text.cut(':') else return none
+  TimeOfDay.of(60 * Int(try u8.of(try hour.to_int())) + try u8.of(try minute.to_int()))
 }
 
 pub fn water(megaliters: Int) -> Text { "{megaliters.with_commas()} ML" }

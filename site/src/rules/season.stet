@@ -1,15 +1,16 @@
-// The days that a trainee works through, each busier than the last.
+// The days that a trainee works through, each busier than the last, and then a blank one.
 import ./canal { Kind, Level, Meters, Ship }
 import ./day { Day }
 import ./schedule { Cost, Opening }
 
 // `narrow` and `wide` are the levels at which the chambers open.
-pub table Lesson | title: Str    | allowance: Int | waiting: Int | narrow: Level | wide: Level {
-  last_rains     | "Last rains"  | 500            | 90           | :sea          | :lake
-  small_craft    | "Small craft" | 350            | 120          | :lake         | :sea
-  convoy         | "The convoy"  | 650            | 160          | :sea          | :lake
-  giants         | "Giants"      | 550            | 240          | :lake         | :sea
-  drought        | "Drought"     | 850            | 240          | :lake         | :lake
+pub table Lesson | title: Str     | allowance: Int | waiting: Int | narrow: Level | wide: Level {
+  last_rains     | "Last rains"   | 500            | 90           | :sea          | :lake
+  small_craft    | "Small craft"  | 350            | 120          | :lake         | :sea
+  convoy         | "The convoy"   | 650            | 160          | :sea          | :lake
+  giants         | "Giants"       | 550            | 240          | :lake         | :sea
+  drought        | "Drought"      | 850            | 240          | :lake         | :lake
+  own_day        | "Your own day" | 600            | 180          | :sea          | :lake
 }
 
 pub table brief(lesson: Lesson) -> Str {
@@ -18,6 +19,7 @@ pub table brief(lesson: Lesson) -> Str {
   :convoy      => "Nearly everyone is bound for the lake. Make the most of the few coming down."
   :giants      => "Some ships fit only the wide lane, where a drain costs most. Fill the room they leave."
   :drought     => "The lake has never been lower, and the city drinks from it too. Someone must wait."
+  :own_day     => "Enter your own ships and limits, or have a day made up for you."
 }
 
 pub fn Lesson.next(self) -> Lesson? { Lesson.all.get(Int(self) + 1) }
@@ -45,6 +47,7 @@ table arrivals(lesson: Lesson) -> [Arrival] {
   :convoy      => convoy
   :giants      => giants
   :drought     => drought
+  :own_day     => []
 }
 
 const last_rains: List<Arrival> = [

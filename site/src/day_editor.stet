@@ -1,0 +1,156 @@
+// Sets the ships and limits of the scheduler's own day.
+import icons { Icon }
+import unicode
+import widgets/dialog
+import ./desk
+import ./rules/canal { Kind, Lane, Level, Meters, Ship }
+import ./rules/day { Day, Limit, Unwelcome }
+import ./rules/passage
+import ./rules/schedule { Cost, Opening }
+import ./words
+
+pub view DayEditor(on.close) {
+  // A field reports its change when the focus leaves it, but not when it's taken away.
+  action close() {
+    skip if running
+
+    Window.focus("done")
+    await next_draw()
+    await on.close()
+  }
+
+  <dialog.Dialog class="editor" aria-label="Your own day" on.close={close()}>
+    <header>
+      <h2>"Your own day"</h2>
+      <button id="done" on.click={close()}>"Done"</button>
+    </header>
+    <Settings/>
+    <NewShip/>
+    <ul class="fleet" tabindex="-1">
+      for ship in desk.day.ships.sorted_by(it => it.arrives) {
+        <li class="from-{ship.from.name}">
+          "{words.clock(ship.arrives)} {ship.name}"
+          <button
+            class="ghost icon small"
+            aria-label="Remove {ship.name}"
+            on.click={if event.click_count < 2 { remove(ship) }}
+          >
+            <Icon name={icons.x}/>
+          </button>
+        </li>
+      }
+    </ul>
+  </dialog.Dialog>
+}
+
+fn remove(ship: Ship) {
+  desk.change_own_day(Day { ..desk.day, ships: desk.day.ships.filter(it => it.id != ship.id) })
+}
+
+fn set_budget(budget: Cost) { desk.change_own_day(Day { ..desk.day, budget }) }
+
+fn set_opening(lane: Lane, level: Level) {
+  var opening = desk.day.opening
+  if lane == :narrow { opening.narrow = level } else { opening.wide = level }
+  desk.change_own_day(Day { ..desk.day, opening })
+}
+
+view Settings() {
+  water: Limit = desk.day.budget.water
+  waiting: Limit = desk.day.budget.waiting
+
+  <div class="fields settings">
+    <label>
+      "Water allowance (ML)"
+      <input
+        inputmode="numeric"
+        value={water}
+        on.change={set_budget(Cost { water: value, waiting })}
+      />
+    </label>
+    <label>
+      "Waiting limit (min)"
+      <input
+        inputmode="numeric"
+        value={waiting}
+        on.change={set_budget(Cost { water, waiting: value })}
+      />
+    </label>
+    for lane in Lane.all {
+      <label>
+        "{lane.title} opens at"
+        <select value={desk.day.opening.level(lane)} on.change={set_opening(lane, value)}>
+          for level in Level.all { <option value={level.name}>"{level.name} level"</option> }
+        </select>
+      </label>
+    }
+  </div>
+}
+
+view NewShip() {
+  var name = ""
+  var kind = Kind.container
+  var from = Level.sea
+  var length: Meters? = 150
+  var beam: Meters? = 24
+  var time = "06:00"
+  var problem: Text? = none
+
+  fn add() {
+    @problem = "Give the ship a length, a beam and a time of arrival."
+    (some(long), some(broad), some(arrives)) = (@length, @beam, words.read_clock(@time)) else return
+    var busier = desk.day
+    ship = Ship {
+      id: 0,
+      name: unicode.trim(@name),
+      kind: @kind,
+      length: long,
+      beam: broad,
+      from: @from,
+      arrives,
+    }
+
+    busier.add(ship) catch reason {
+      @problem = explain(reason)
+      return
+    }
+
+    desk.change_own_day(busier)
+    (@name, @problem) = ("", none)
+    Window.focus("ship-name")
+  }
+
+  <form class="fields" on.submit={add()}>
+    <label>"Name" <input id="ship-name" autofocus value={edit @name}/></label>
+    <label>
+      "Kind"
+      <select value={edit @kind}>
+        for choice in Kind.all { <option value={choice.name}>{choice.title}</option> }
+      </select>
+    </label>
+    <label>
+      "Going"
+      <select value={edit @from}>
+        for level in Level.all {
+          <option value={level.name}>{words.heading(level)}</option>
+        }
+      </select>
+    </label>
+    <label>"Length (m)" <input inputmode="numeric" value={edit @length}/></label>
+    <label>"Beam (m)" <input inputmode="numeric" value={edit @beam}/></label>
+    <label>"Arrives at" <input type="time" value={edit @time}/></label>
+    <button class="primary">"Add ship"</button>
+    if @problem is some(message) { <p class="danger" role="alert">{message}</p> }
+  </form>
+}
+
+fn explain(reason: Unwelcome) -> Text {
+  match reason {
+    :day_is_full => "A day has room for {day.max_ships} ships."
+    :bad_name => "Give the ship a name of 1 to {day.max_name_length} letters."
+    :name_taken => "Another ship has that name."
+    :too_short => "The lock takes no ship under {day.min_length} m."
+    :too_long => "Neither lane takes a ship over {passage.max_length(:wide)} m long."
+    :too_wide => "Neither lane takes a ship over {passage.max_beam(:wide)} m wide."
+  }
+}

@@ -1,0 +1,78 @@
+import test_tabs { BrowserTab, css, open_tab }
+import ./steps { arrivals, lockages_in, put, ships_in, totals }
+
+with test_tabs
+
+fn open_editor() -> BrowserTab {
+  tab = open_tab("/")
+  tab.click("Your own day")
+  tab.click("Ships and limits")
+  tab
+}
+
+fn add_ship(tab: BrowserTab, name: Str) {
+  tab.type("Name", name)
+  tab.click("Add ship")
+}
+
+test "a day of one's own is entered, planned past midnight and saved" {
+  tab = open_editor()
+  tab.type("Water allowance (ML)", "200")
+  tab.type("Waiting limit (min)", "45")
+  tab.type("Narrow lane opens at", "lake level")
+  tab.type("Going", "Down to the sea")
+  tab.type("Arrives at", "23:40")
+  for name in ["Nightjar", "Owl"] { add_ship(tab, name) }
+  tab.click("Done")
+  for name in ["Nightjar", "Owl"] { put(tab, name, "last in the narrow lane") }
+  tab.reload()
+  expect lockages_in(tab, "narrow")
+    == "23:40 Down to the sea 120 ML 00:15 +1d Empty fill 00:30 +1d Down to the sea 120 ML"
+  expect totals(tab) == ["240 of 200 ML", "50 of 45 min", "40 ML over the allowance."]
+}
+
+test "a ship that can't be added is explained" {
+  tab = open_editor()
+  add_ship(tab, "Owl")
+  for (name, length, problem) in [
+    (" ", "150", "Give the ship a name of 1 to 16 letters."),
+    ("owl ", "150", "Another ship has that name."),
+    ("Whale", "", "Give the ship a length, a beam and a time of arrival."),
+    ("Whale", "381", "Neither lane takes a ship over 380 m long."),
+  ] {
+    tab.type("Length (m)", length)
+    add_ship(tab, name)
+    expect tab.is_visible(problem) and tab.texts(css(".fleet li")) == ["06:00 Owl"]
+  }
+}
+
+test "a limit that's typed is kept when Escape closes the editor, unless it's no number" {
+  tab = open_editor()
+  tab.type("Waiting limit (min)", "-5")
+  tab.type("Water allowance (ML)", "0")
+  tab.press("escape")
+  expect totals(tab) == ["0 of 0 ML", "0 of 180 min", "No ships are expected."]
+}
+
+test "a new ship doesn't inherit the passage of one that was removed" {
+  tab = open_editor()
+  add_ship(tab, "Owl")
+  tab.click("Done")
+  put(tab, "Owl", "last in the wide lane")
+  tab.click("Ships and limits")
+  tab.click("Remove Owl")
+  add_ship(tab, "Lark")
+  tab.click("Done")
+  expect arrivals(tab) == ["Lark"] and ships_in(tab, "wide").is_empty()
+}
+
+test "a made-up day starts with no plan, and Undo brings the old day back" {
+  tab = open_editor()
+  add_ship(tab, "Owl")
+  tab.click("Done")
+  put(tab, "Owl", "last in the wide lane")
+  tab.click("Make up a day")
+  expect arrivals(tab).size == 10
+  tab.click("Undo")
+  expect ships_in(tab, "wide") == ["Owl"] and arrivals(tab).is_empty()
+}
