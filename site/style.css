@@ -7,6 +7,8 @@
   --font-heading: "Iowan Old Style", "Palatino Linotype", Charter, Georgia, serif;
   --background: light-dark(#f7f3ea, #12191d);
   --card: light-dark(#fffefb, #1b252b);
+  --popover: var(--card);
+  --secondary: light-dark(#e9e3d4, #2f3d45);
   --border: light-dark(#e2dbcc, #2f3d45);
   --lake: light-dark(#2fa79b, #2a9188);
   --sea: light-dark(#2f6fa3, #275c8a);
@@ -46,3 +48,36 @@ h2 { margin: 0; font: 700 1.15rem / 1.3 var(--font-heading) }
   border-top: 1px solid var(--border);
 }
 .review > section { display: grid; grid-template-columns: 100%; align-content: start; gap: 10px; min-width: 0 }
+.review :is(th, td) { height: auto; padding-block: 4px }
+
+@media (width < 1160px) {
+  html { scroll-padding-block: 9rem }
+  .board { display: flex; flex-wrap: wrap }
+  .ledger { display: contents }
+  .totals { position: sticky; top: 0; z-index: 4; flex: 100%; order: -1 }
+  #lane-narrow { flex: 33 1 290px }
+  #lane-wide { flex: 40 1 350px }
+  #arrivals {
+    position: sticky;
+    bottom: 0;
+    z-index: 3;
+    flex: 100%;
+    order: 1;
+    min-width: 0;
+    padding: 6px 0;
+    border-top: 1px solid var(--border);
+    background: var(--background);
+  }
+  #advice { flex: 100%; order: 2 }
+}
+
+@media (width < 640px) {
+  .page { padding-inline: 12px }
+  .pictures, .review { grid-template-columns: 100% }
+  .review :is(th, td) { padding-inline: 4px }
+}
+
+/* A phone on its side has no room for anything to stay in view. */
+@media (height < 520px) {
+  .totals, #arrivals { position: static }
+}

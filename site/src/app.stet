@@ -1,6 +1,7 @@
 import widgets/shortcuts { Command }
 import widgets/tabs
 import widgets/toasts
+import widgets/tooltips
 import ./board/arrivals { Arrivals }
 import ./board/drag { CarriedShip }
 import ./board/hand
@@ -58,5 +59,6 @@ view Page() {
     </main>
     <CarriedShip/>
     <toasts.ToastList/>
+    <tooltips.Tooltips/>
   </div>
 }

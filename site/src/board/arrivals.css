@@ -1,4 +1,5 @@
-ul { display: grid; gap: 6px; margin: 10px 0 6px; padding: 0; list-style: none }
+.queue { position: sticky; top: 12px; display: flex; flex-direction: column; max-height: calc(100dvh - 24px) }
+ul { display: grid; gap: 6px; margin: 6px -4px 2px; padding: 4px; overflow: auto; list-style: none; scrollbar-width: thin }
 li { margin: 0 }
 
 .arrival {
@@ -17,7 +18,7 @@ li { margin: 0 }
 .arrival:hover { border-color: var(--way) }
 time { justify-self: end; font-variant-numeric: tabular-nums }
 small { color: var(--muted-foreground); font-size: 0.75rem }
-.picture { grid-column: 1 / -1; margin: -2px 0 2px }
+.picture { grid-column: 1 / -1; margin: 0 0 2px }
 .way { display: flex; align-items: center; justify-self: end; color: var(--way); font-weight: 600 }
 
 .tray {
@@ -31,3 +32,10 @@ small { color: var(--muted-foreground); font-size: 0.75rem }
 }
 .send-back { border-color: var(--primary); color: var(--primary-text) }
 .send-back:is(:hover, .aimed) { background: var(--primary); color: var(--primary-foreground) }
+
+/* On a small screen, the arrivals are a strip along the bottom. */
+@media (width < 1160px) {
+  header { display: flex; align-items: baseline; gap: 10px }
+  ul { grid-auto-columns: 12.75rem; grid-auto-flow: column; margin-top: 0 }
+  .tray { padding: 0.5rem }
+}

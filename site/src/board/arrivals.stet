@@ -13,24 +13,26 @@ pub view Arrivals() {
   live ships = desk.day.unplanned(desk.plan)
 
   <section id="arrivals" aria-label="Arrivals">
-    <header class="column-head">
-      <h2>"Arrivals"</h2>
-      <p>"Drag a ship to a lane, or click it"</p>
-    </header>
-    <ul>
-      for ship in @ships { <li><Arrival ship={ship}/></li> }
-    </ul>
-    if hand.held is some(ship) and desk.plan.has(ship.id) {
-      <button
-        class="plain tray send-back"
-        class.aimed={drag.aim == :arrivals}
-        on.click={hand.send_back()}
-      >
-        "Send {ship.name} back"
-      </button>
-    } else if @ships.is_empty() {
-      <p class="tray">"No ship is left to plan."</p>
-    }
+    <div class="queue">
+      <header class="column-head">
+        <h2>"Arrivals"</h2>
+        <p>"Drag a ship to a lane, or click it"</p>
+      </header>
+      <ul>
+        for ship in @ships { <li><Arrival ship={ship}/></li> }
+      </ul>
+      if hand.held is some(ship) and desk.plan.has(ship.id) {
+        <button
+          class="plain tray send-back"
+          class.aimed={drag.aim == :arrivals}
+          on.click={hand.send_back()}
+        >
+          "Send {ship.name} back"
+        </button>
+      } else if @ships.is_empty() {
+        <p class="tray">"No ship is left to plan."</p>
+      }
+    </div>
   </section>
 }
 

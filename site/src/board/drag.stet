@@ -31,7 +31,7 @@ task scroll_along {
   var last_frame = await Window.next_frame()
   loop {
     now = await Window.next_frame()
-    @gesture.scroll_near_edges(document.body, now - last_frame)
+    if @aim != :arrivals { @gesture.scroll_near_edges(document.body, now - last_frame) }
     last_frame = now
     take_aim()
   }

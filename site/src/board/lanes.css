@@ -13,7 +13,7 @@
   height: 30px;
   min-height: 0;
   margin: 0;
-  padding: 0;
+  padding: 6px 8px;
 }
 
 /* A gap is always there, so that nothing shifts under the pointer when a ship is picked up. */
@@ -71,4 +71,15 @@
 .name, .aboard small { display: block; overflow: hidden; text-overflow: ellipsis; white-space: nowrap }
 .aboard small { color: inherit; font-size: 0.7rem }
 
-.lockage .room { overflow: hidden; color: var(--muted-foreground); font-size: 0.72rem; text-overflow: ellipsis }
+.room {
+  display: grid;
+  flex: 1;
+  place-content: center;
+  min-width: 0;
+  margin-top: 44px;
+  color: var(--primary-text);
+  font-size: 0.72rem;
+  font-style: italic;
+  line-height: 1.15;
+  text-align: center;
+}

@@ -2,7 +2,8 @@
 import icons { Icon }
 import extra/sortable
 import ../desk
-import ../rules/canal { Lane, end_clearance }
+import ../rules/canal { Lane, Ship, end_clearance }
+import ../rules/day { min_length }
 import ../rules/lockages { Lockage, Turn }
 import ../rules/passage { Passage }
 import ../rules/plan { Spot }
@@ -69,7 +70,6 @@ view TurnRow(turn: Turn) {
       <header class="lockage">
         <time>{words.clock(turn.loaded.starts)}</time>
         <strong>{words.heading(turn.loaded.from)}</strong>
-        if turn.passage.room() > 0 { <small class="room">"{turn.passage.room()} m free"</small> }
         <WaterSpent lockage={turn.loaded} lane={spot.lane}/>
       </header>
       <Chamber passage={turn.passage} starts={turn.loaded.starts}/>
@@ -103,7 +103,12 @@ view Chamber(passage: Passage, starts: Int) {
 
   <div class="chamber" style.--clearance="{F64(end_clearance) * percent_per_meter}%">
     for ship in passage.ships {
-      <ShipButton ship={ship} class="aboard" style.width="{F64(ship.length) * percent_per_meter}%">
+      <ShipButton
+        ship={ship}
+        class="aboard"
+        data-tip={details(ship)}
+        style.width="{F64(ship.length) * percent_per_meter}%"
+      >
         <span class="picture"><ShipPicture ship={ship}/></span>
         <span class="name"><strong>{ship.name}</strong>" {ship.length} m"</span>
         <small>
@@ -115,5 +120,11 @@ view Chamber(passage: Passage, starts: Int) {
         </small>
       </ShipButton>
     }
+    if passage.room() >= min_length { <small class="room">"{passage.room()} m free"</small> }
   </div>
+}
+
+// A short ship has no room under it for all of this.
+fn details(ship: Ship) -> Text {
+  "{ship.name}, {ship.length} × {ship.beam} m, arrives at {words.clock(ship.arrives)}"
 }

@@ -22,3 +22,12 @@ line { stroke: var(--foreground); stroke-width: 2; vector-effect: non-scaling-st
 
 #verdict { display: flex; align-items: center; gap: 8px; color: var(--foreground); font-weight: 600 }
 #verdict.met { padding: 8px 10px; border-radius: var(--radius); background: var(--primary); color: var(--primary-foreground) }
+
+@media (width < 1160px) {
+  .totals { grid-template-columns: 1fr 1fr; gap: 2px 14px; padding: 8px 12px }
+  h2 { flex-basis: 5.5rem; font-size: 0.9rem }
+  b { font-size: 1.2rem }
+  small { font-size: 0.7rem }
+  #verdict, button { grid-column: 1 / -1 }
+}
+@media (width < 640px) { h2 { flex-basis: 100% } }

@@ -30,3 +30,8 @@ text { fill: #fff; font-size: 13px; font-weight: 700; letter-spacing: 3px }
 
 .culvert, .flow { fill: none; stroke: #0004; stroke-width: 9 }
 .flow { stroke: #6fe0cf; stroke-width: 5; stroke-dasharray: 16 8 }
+
+@media (width < 900px) {
+  figure { padding-top: 12px }
+  figcaption { inset: 4px 8px auto; font-size: 0.75rem }
+}

@@ -21,3 +21,8 @@ small { color: var(--muted-foreground); font-size: 0.7rem }
 
 /* The slider takes the pointer and the keys, and the playhead is drawn in its place. */
 input { position: absolute; inset: 0 -8px; width: auto; max-width: none; height: auto; margin: 0; opacity: 0; cursor: ew-resize }
+
+@media (width < 640px) {
+  .controls { flex: 100% }
+  .tracks { flex-basis: 0 }
+}

@@ -1,0 +1,17 @@
+import test_tabs { css, open_tab }
+import ./steps { finish_first_day, totals, two_going_up }
+
+with test_tabs
+
+test "the first day can be finished on a phone or a tablet, with nothing off the side" {
+  tab = two_going_up()
+  tab.resize(each(360, 820), 800)
+  finish_first_day(tab)
+  expect totals(tab)[2] == "Every ship is through, within both limits."
+  expect not tab.overflows_horizontally(css("html"))
+}
+
+test "random use never makes the page panic" {
+  set_time_limit(120s)
+  open_tab("/").run_random_steps(80)
+}
