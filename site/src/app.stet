@@ -1,12 +1,12 @@
-import widgets/shortcuts { Command }
+import widgets/shortcuts
 import widgets/tabs
 import widgets/toasts
 import widgets/tooltips
 import ./board/arrivals { Arrivals }
 import ./board/drag { CarriedShip }
-import ./board/hand
 import ./board/lanes { Lanes }
 import ./desk
+import ./keys
 import ./ledger/advice { Advice }
 import ./ledger/totals { Totals }
 import ./masthead { Briefing, Masthead }
@@ -16,28 +16,12 @@ import ./review/best_plans { BestPlans }
 import ./review/ship_log { ShipLog }
 import ./rules/canal { Lane }
 
-type Shortcut = undo | redo | let_go
-
-const commands: List<Command<Shortcut>> = [
-  Command { id: :undo, label: "Undo", keys: "mod+z" },
-  Command { id: :redo, label: "Redo", keys: "mod+shift+z" },
-  Command { id: :let_go, label: "Let go of a ship", keys: "escape" },
-]
-
-fn run(shortcut: Shortcut) {
-  match shortcut {
-    :undo => desk.step_back()
-    :redo => desk.step_forward()
-    :let_go => hand.let_go()
-  }
-}
-
 view Page() {
   var listener = shortcuts.Listener()
 
   <div
     class="page"
-    on.keydown={if @listener.press(event, commands) is some(shortcut) { run(shortcut) }}
+    on.keydown={if @listener.press(event, keys.commands) is some(shortcut) { keys.run(shortcut) }}
   >
     <Masthead/>
     <main>

@@ -15,3 +15,11 @@ test "random use never makes the page panic" {
   set_time_limit(120s)
   open_tab("/").run_random_steps(80)
 }
+
+test "the help gives each lane's figures" {
+  tab = open_tab("/")
+  tab.click("How it works")
+  expect tab.is_visible("The wide lane fills or drains in 20 min, and a drain spends 200 ML.")
+  tab.click("Close")
+  expect tab.count(css("dialog")) == 0
+}

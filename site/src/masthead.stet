@@ -3,6 +3,7 @@ import icons { Icon }
 import widgets/tabs
 import ./day_editor { DayEditor }
 import ./desk
+import ./help { Help }
 import ./rules/made_up_day
 import ./rules/plan { Plan }
 import ./rules/season { Lesson }
@@ -31,6 +32,8 @@ pub view Masthead() {
 }
 
 pub view Briefing() {
+  var shows_help = false
+
   <div class="briefing">
     <p>{season.brief(desk.lesson)}</p>
     <div class="tools">
@@ -44,6 +47,10 @@ pub view Briefing() {
       <button class="ghost small" disabled={desk.plan.is_empty()} on.click={desk.adopt(Plan())}>
         <Icon name={icons.eraser}/>"Clear"
       </button>
+      <button class="ghost small" on.click={@shows_help = true}>
+        <Icon name={icons.book_open}/>"How it works"
+      </button>
+      if @shows_help { <Help on.close={@shows_help = false}/> }
     </div>
   </div>
 }

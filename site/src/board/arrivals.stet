@@ -8,6 +8,7 @@ import ../words
 import ./drag
 import ./hand
 import ./ship_button { ShipButton }
+import ./spots
 
 pub view Arrivals() {
   live ships = desk.day.unplanned(desk.plan)
@@ -25,7 +26,10 @@ pub view Arrivals() {
         <button
           class="plain tray send-back"
           class.aimed={drag.aim == :arrivals}
-          on.click={hand.send_back()}
+          on.click={
+            hand.send_back()
+            spots.keep_focus_on(ship, event)
+          }
         >
           "Send {ship.name} back"
         </button>

@@ -59,3 +59,14 @@ test "Escape, or a second click, lets go of a ship" {
   if each(true, false) { tab.press("escape") } else { tab.click(ship("Wren")) }
   expect tab.count(css(".spot")) == 0
 }
+
+test "a ship is placed and sent back by the keys alone, and keeps the focus" {
+  tab = two_going_up()
+  tab.press_in(css("#ship-2"), "enter")
+  expect tab.is_focused("Put Calypso before Marigold in the narrow lane")
+  tab.press("enter")
+  expect ships_in(tab, "narrow")[0] == "Calypso" and tab.is_focused(css("#ship-2"))
+  tab.press("enter")
+  tab.press_in("Send Calypso back", "enter")
+  expect arrivals(tab)[0] == "Calypso" and tab.is_focused(css("#ship-2"))
+}

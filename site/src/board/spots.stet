@@ -1,5 +1,6 @@
 // The places where the ship in hand could go. Each says what it would cost, or why it's refused.
 import ../desk
+import ../rules/canal { Ship }
 import ../rules/plan { Spot }
 import ../words
 import ./drag
@@ -25,7 +26,10 @@ pub view SpotButton(spot: Spot) {
     class.refused={preview is :refused(_)}
     aria-label="Put {ship.name} {words.place(desk.plan, spot)}"
     aria-describedby="{id_of(spot)}-preview"
-    on.click={hand.put_at(spot)}
+    on.click={
+      hand.put_at(spot)
+      keep_focus_on(ship, event)
+    }
   >
     <span id="{id_of(spot)}-preview">
       match preview {
@@ -39,3 +43,10 @@ pub view SpotButton(spot: Spot) {
 }
 
 pub fn id_of(spot: Spot) -> HtmlName { "spot-{spot.lane.name}-{spot.index}-{Int(spot.joins)}" }
+
+pub fn is_by_key(click: PointerEvent) -> Bool { click.click_count == 0 }
+
+// A spot's button goes once the ship is put down, which would leave the keyboard nowhere.
+pub fn keep_focus_on(ship: Ship, click: PointerEvent) {
+  if is_by_key(click) and hand.held is none { Window.focus("ship-{ship.id}") }
+}

@@ -1,0 +1,20 @@
+// The keyboard's shortcuts.
+import widgets/shortcuts { Command }
+import ./board/hand
+import ./desk
+
+pub type Shortcut = undo | redo | let_go
+
+pub const commands: List<Command<Shortcut>> = [
+  Command { id: :undo, label: "Undo", keys: "mod+z" },
+  Command { id: :redo, label: "Redo", keys: "mod+shift+z" },
+  Command { id: :let_go, label: "Let go of a ship", keys: "escape" },
+]
+
+pub fn run(shortcut: Shortcut) {
+  match shortcut {
+    :undo => desk.step_back()
+    :redo => desk.step_forward()
+    :let_go => hand.let_go()
+  }
+}
