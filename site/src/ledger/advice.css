@@ -13,3 +13,4 @@ article {
 }
 article p { grid-column: 1 / -1 }
 b { display: block; color: var(--primary-text) }
+.hint { padding-left: 10px; border-left: 3px solid var(--lake) }

@@ -5,11 +5,16 @@ import ../words
 
 pub view Advice() {
   live found = suggestions.for_plan(desk.plan, desk.day.opening)
+  live free_ride = suggestions.free_ride(desk.plan, desk.day.opening, desk.day.unplanned(desk.plan))
 
   <section id="advice" aria-label="Ways to save water" tabindex="-1">
     <h2>"Ways to save water"</h2>
     if desk.plan.is_empty() {
       <p class="muted">"Suggestions appear here as you plan."</p>
+    } else if @free_ride is some(ride) {
+      <p class="hint">
+        "{describe(ride)}, and it goes down in a drain that's now empty. That takes no more water."
+      </p>
     } else if @found.is_empty() {
       <p class="muted">"No single move would save water."</p>
     }

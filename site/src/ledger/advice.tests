@@ -17,7 +17,7 @@ test "a suggestion does what it says, and saves what it says" {
 test "a suggestion owns up to the waiting that it adds" {
   tab = two_going_up()
   put(tab, "Wren", "last in the wide lane")
-  expect tab.texts(css("#advice p"))[0] == "Put Wren before Osprey in the narrow lane"
+  expect tab.texts(css("#advice article p"))[0] == "Put Wren before Osprey in the narrow lane"
   expect tab.texts(css("#advice small"))[0] == "Saves 200 ML for 75 min more waiting"
 }
 
@@ -27,4 +27,11 @@ test "a double click applies one suggestion" {
   put(tab, "Wren", "last in the wide lane")
   tab.double_click("Apply: Put Calypso before Osprey in the narrow lane")
   expect ships_in(tab, "wide") == ["Wren"]
+}
+
+test "a ship that could use an empty drain is pointed out, until it does" {
+  tab = two_going_up()
+  expect tab.has_text(css(".hint"), "Put Calypso before Osprey in the narrow lane")
+  put(tab, "Calypso", "before Osprey in the narrow lane")
+  expect totals(tab)[0] == "120 of 500 ML" and tab.count(css(".hint")) == 0
 }

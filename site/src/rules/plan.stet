@@ -40,6 +40,8 @@ pub fn Plan.spots(self, lane: Lane) -> List<Spot> {
   })
 }
 
+pub fn Plan.all_spots(self) -> List<Spot> { @spots(:narrow) + @spots(:wide) }
+
 // The ships that a spot is with or just ahead of. There are none at the end of a lane.
 pub fn Plan.ships_at(self, spot: Spot) -> List<Ship> {
   @passages(spot.lane).get(spot.index)?.ships else []

@@ -16,7 +16,7 @@ pub fn for_plan(plan: Plan, opening: Opening) -> List<Suggestion> {
   for ships in movable(plan) {
     invariant every kept in found { is_honest(kept, plan, opening) }
 
-    for spot in plan.spots(:narrow) + plan.spots(:wide) {
+    for spot in plan.all_spots() {
       invariant every kept in found { is_honest(kept, plan, opening) }
 
       if saving_move(plan, opening, ships, spot) is some(suggestion) { found.push(suggestion) }
@@ -36,6 +36,25 @@ pub fn for_plan(plan: Plan, opening: Opening) -> List<Suggestion> {
   }
 
   distinct
+}
+
+// Finds an unplanned ship that could go down in a drain that's now empty, for the least waiting.
+pub fn free_ride(plan: Plan, opening: Opening, unplanned: [Ship]) -> Suggestion? {
+  before = Schedule(plan, opening)
+  var found = List<Suggestion>()
+  for ship in unplanned {
+    for spot in plan.all_spots() {
+      var fuller = plan
+      fuller.place([ship], spot) catch _ { continue }
+      after = Schedule(fuller, opening)
+      if after.wasted_water() < before.wasted_water() {
+        change = after.cost().minus(before.cost())
+        found.push(Suggestion { ships: [ship], spot, plan: fuller, change })
+      }
+    }
+  }
+
+  found.min_by(it => it.change.waiting)
 }
 
 // A suggestion saves water, costs just what it says, and doesn't save by leaving a ship behind.

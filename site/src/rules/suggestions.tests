@@ -41,3 +41,10 @@ test "no move of a ship saves more than the first suggestion" (
     }
   }
 }
+
+test "a free ride takes no more water" (wishes: List<Wish>, opening: Opening) {
+  plan = plan_from(wishes[..min(wishes.size, 20)])
+  ride = free_ride(plan, opening, [up(-1), down(-2)])
+  expect (ride is none) == (Schedule(plan, opening).wasted_water() == 0)
+  if ride is some(found) { expect found.change.water == 0 and found.ships == [down(-2)] }
+}

@@ -21,7 +21,7 @@ pub fn search(ships: [Ship], opening: Opening) -> List<TradeOff> {
 }
 
 fn ways_to_add(ship: Ship, draft: Plan, opening: Opening) -> List<TradeOff> {
-  (draft.spots(:narrow) + draft.spots(:wide)).filter_map(spot => {
+  draft.all_spots().filter_map(spot => {
     var plan = draft
     plan.place([ship], spot) catch _ { return none }
     TradeOff { cost: Schedule(plan, opening).cost(), plan }
