@@ -8,7 +8,7 @@
   --background: light-dark(#f7f3ea, #12191d);
   --card: light-dark(#fffefb, #1b252b);
   --popover: var(--card);
-  --secondary: light-dark(#e9e3d4, #2f3d45);
+  --secondary: light-dark(#efeadd, #243037);
   --border: light-dark(#e2dbcc, #2f3d45);
   --lake: light-dark(#2fa79b, #2a9188);
   --sea: light-dark(#2f6fa3, #275c8a);

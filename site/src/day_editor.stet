@@ -30,11 +30,7 @@ pub view DayEditor(on.close) {
       for ship in desk.day.ships.sorted_by(it => it.arrives) {
         <li class="from-{ship.from.name}">
           "{words.clock(ship.arrives)} {ship.name}"
-          <button
-            class="ghost icon small"
-            aria-label="Remove {ship.name}"
-            on.click={if event.click_count < 2 { remove(ship) }}
-          >
+          <button class="ghost icon small" aria-label="Remove {ship.name}" on.click={remove(ship)}>
             <Icon name={icons.x}/>
           </button>
         </li>

@@ -25,11 +25,10 @@ pub view Advice() {
           <b>"Saves {words.water(-suggestion.change.water)}"</b>
           " {effect_on_waiting(suggestion.change.waiting)}"
         </small>
-        // The second click of a double click would land on the next suggestion.
         <button
           class="small"
           aria-label="Apply: {describe(suggestion)}"
-          on.click={if event.click_count < 2 { desk.adopt(suggestion.plan) }}
+          on.click={desk.adopt(suggestion.plan)}
         >
           "Apply"
         </button>

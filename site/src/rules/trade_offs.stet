@@ -4,7 +4,7 @@ import ./plan { Plan }
 import ./schedule { Cost, Opening, Schedule }
 
 // A partial plan is given up once this many others are as good in both water and waiting.
-const rivals_to_give_up = 24
+const rivals_to_give_up = 100
 
 pub data TradeOff { plan: Plan, cost: Cost }
 
