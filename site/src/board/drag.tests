@@ -66,3 +66,23 @@ test "a whole passage moves by its handle, unless the other lane is too small" {
   expect ships_in(tab, "wide") == ["Atlas"]
   expect tab.is_visible("Atlas can't go there. Too wide: the limit is 36 m.")
 }
+
+test "a passage is dragged by its handle to a lane that has none" {
+  tab = two_going_up()
+  tab.point_at("Move the passage of Marigold", 10.0, 10.0)
+  tab.pointer_down()
+  for x in [10.0, 20.0] { tab.point_at(css("#lane-wide .last-spot"), x, 20.0) }
+  wait(100ms)
+  tab.pointer_up()
+  expect ships_in(tab, "wide") == ["Marigold"]
+}
+
+test "the page scrolls while a ship is held at its edge" {
+  tab = two_going_up()
+  lane = css("#lane-wide")
+  top = tab.bounding_box(lane).y
+  carry(tab, "Wren", "#lane-wide")
+  tab.point_at(lane, 40.0, 795.0 - top)
+  wait(500ms)
+  expect tab.bounding_box(lane).y < top - 50.0
+}

@@ -68,7 +68,9 @@
 
 .aboard { display: block; flex: none; padding: 0 0 4px; font-size: 0.75rem; line-height: 1.25; text-align: center }
 .picture { display: flex; align-items: end; height: 48px }
-.name, .aboard small { display: block; overflow: hidden; text-overflow: ellipsis; white-space: nowrap }
+/* A length that doesn't fit wraps out of sight, since half of a number would mislead. */
+.name { display: flex; flex-wrap: wrap; justify-content: center; gap: 0 0.3em; height: 1.25em; overflow: hidden }
+.name strong, .aboard small { display: block; overflow: hidden; text-overflow: ellipsis; white-space: nowrap }
 .aboard small { color: inherit; font-size: 0.7rem }
 
 .room {

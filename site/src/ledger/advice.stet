@@ -17,6 +17,9 @@ pub view Advice() {
       </p>
     } else if @found.is_empty() {
       <p class="muted">"No single move would save water."</p>
+      if desk.day.judge(desk.plan) is :too_much_water(_) {
+        <a href="#best-plans">"Compare with the best whole plans"</a>
+      }
     }
     for suggestion in @found key describe(suggestion) {
       <article>

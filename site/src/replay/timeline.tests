@@ -42,3 +42,18 @@ test "opening another day stops the playing" {
   tab.click("Giants")
   expect tab.texts(css("#clock")) == ["09:10"] and tab.is_visible("Play")
 }
+
+test "a passage plays on a day of one's own too" {
+  tab = two_going_up()
+  tab.click("Your own day")
+  tab.click("Make up a day")
+  put(tab, "Aurora", "last in the wide lane")
+  expect tab.is_visible("Pause")
+}
+
+test "someone who asks for less motion is shown the passage standing still" {
+  tab = two_going_up()
+  tab.set_reduced_motion(true)
+  put(tab, "Atlas", "last in the wide lane")
+  expect tab.texts(css("#clock")) == ["07:20"] and tab.is_visible("Play")
+}
