@@ -5,7 +5,12 @@ import ./passage { Passage }
 // One fill or one drain. Any ships begin to sail in when it starts, and are out when it ends.
 pub data Lockage { from: Level, ships: List<Ship>, starts: Int, ends: Int }
 
-pub fn Lockage.to(self) -> Level { @from.other() }
+pub fn Lockage.to(self) -> Level {
+  claim result != @from
+
+  @from.other()
+}
+
 pub fn Lockage.is_drain(self) -> Bool { @from == :lake }
 pub fn Lockage.is_empty(self) -> Bool { @ships.is_empty() }
 pub fn Lockage.wait_of(self, ship: Ship) -> Int { @starts - ship.arrives }
@@ -18,7 +23,8 @@ pub fn level_after(opening: Level, lockages: [Lockage]) -> Level {
 
 pub fn work_out(lane: Lane, opening: Level, passages: [Passage]) -> List<Lockage> {
   // Each lockage begins where the one before left the water, and only once that's over.
-  claim every at in 0..result.size { result[at].from == level_after(opening, result[..at]) }
+  claim if result.size > 0 { result[0].from == opening }
+  claim every at in 1..result.size { result[at].from == result[at - 1].to() }
   claim every at in 1..result.size { result[at - 1].ends <= result[at].starts }
 
   // A ship enters only a chamber that stands at its own level, and never before it has arrived.

@@ -3,7 +3,7 @@ import ./canal { Lane, Level, Ship, end_clearance, side_clearance }
 
 pub type Refusal = no_ships | same_ship_twice | too_wide | opposite_ways | too_long(excess: Int)
 
-// Ships that lie bow to stern in one chamber. `Passage.new` is the only way to make one.
+// Ships that lie bow to stern in one chamber. Only this file can make one.
 pub type Passage { pub readonly lane: Lane, pub readonly ships: List<Ship> }
   claim @ships.size > 0
   claim every id: Int { times_listed(@ships, id) <= 1 }
@@ -18,7 +18,7 @@ pub fn Passage.new(lane: Lane, take ships: List<Ship>) -> Passage {
       and ships.all(ship => times_listed(ships, ship.id) <= 1)
       and ships.all(ship => ship.from == ships[0].from)
       and ships.all(ship => ship.beam + 2 * side_clearance <= lane.width)
-      and length_needed(ships) <= lane.length)
+      and ships.sum(ship => Int(ship.length)) + (ships.size + 1) * end_clearance <= lane.length)
 
   first = ships.first() else fail Refusal.no_ships
   if ships.any(ship => times_listed(ships, ship.id) > 1) { fail Refusal.same_ship_twice }
