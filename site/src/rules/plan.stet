@@ -59,14 +59,7 @@ pub fn Plan.place(edit self, ships: [Ship], spot: Spot) {
     }
   }
 
-  passages = @passages(spot.lane)
-  var aboard = List<Ship>()
-  if spot.joins { aboard.extend(passages[spot.index].ships) }
-  aboard.extend(ships)
-
-  ahead = without(passages[..spot.index], ships)
-  behind = without(passages[spot.index + Int(spot.joins)..], ships)
-  changed = ahead + [Passage(spot.lane, aboard)] + behind
+  changed = with_ships(@passages(spot.lane), ships, spot)
   self = match spot.lane {
     :narrow => Plan { narrow: changed, wide: without(@wide, ships) }
     :wide => Plan { narrow: without(@narrow, ships), wide: changed }
@@ -84,6 +77,30 @@ pub fn Plan.remove(edit self, ships: [Ship]) {
 
 fn bookings_in(passages: [Passage], id: Int) -> Int {
   passages.sum(passage => times_listed(passage.ships, id))
+}
+
+// The spot's own lane, once the ships are there.
+fn with_ships(passages: [Passage], ships: [Ship], spot: Spot) -> List<Passage> {
+  require every passage in passages { passage.lane == spot.lane }
+  claim if succeeds {
+    every passage in result { passage.lane == spot.lane }
+  }
+
+  claim if succeeds {
+    every id: Int {
+      bookings_in(result, id)
+        == if times_listed(ships, id) > 0 { 1 } else { bookings_in(passages, id) }
+    }
+  }
+
+  (ahead, behind) = (passages[..spot.index], passages[spot.index + Int(spot.joins)..])
+  partners: List<Ship> = if spot.joins { passages[spot.index].ships } else { [] }
+  prove every id: Int {
+    bookings_in(passages, id)
+      == bookings_in(ahead, id) + times_listed(partners, id) + bookings_in(behind, id)
+  }
+
+  without(ahead, ships) + [Passage(spot.lane, partners + ships)] + without(behind, ships)
 }
 
 // A passage whose ships have all left is dropped.
