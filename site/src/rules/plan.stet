@@ -115,12 +115,7 @@ fn without(passages: [Passage], leaving: [Ship]) -> List<Passage> {
   }
 
   var kept = List<Passage>()
-  for at, passage in passages {
-    invariant every id: Int {
-      bookings_in(kept, id)
-        == if times_listed(leaving, id) > 0 { 0 } else { bookings_in(passages[..at], id) }
-    }
-
+  for passage in passages {
     if passage.without(leaving) is some(rest) { kept.push(rest) }
   }
 

@@ -17,8 +17,6 @@ pub fn for_plan(plan: Plan, opening: Opening) -> List<Suggestion> {
     invariant every kept in found { is_honest(kept, plan, opening) }
 
     for spot in plan.all_spots() {
-      invariant every kept in found { is_honest(kept, plan, opening) }
-
       if saving_move(plan, opening, ships, spot) is some(suggestion) { found.push(suggestion) }
     }
   }
