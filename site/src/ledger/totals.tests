@@ -12,6 +12,7 @@ test "the totals and the gauge count loaded and empty drains alike" {
   expect tab.attribute(css("#water .wasted"), "x") == "200"
   expect tab.attribute(css("#water line"), "x1") == "500"
   expect tab.attribute(css("#waiting .used"), "width") == "20"
+  expect tab.attribute(css("#waiting line"), "x1") == "90"
 }
 
 test "a finished plan is judged on its water, and then on its waiting" {
