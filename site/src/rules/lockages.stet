@@ -1,6 +1,6 @@
 // Works out all that one chamber does to carry its passages, and when.
 import ./canal { Lane, Level, Ship, sailing_minutes }
-import ./passage { Passage }
+import ./passage { Passage, times_listed }
 
 // One fill or one drain. Any ships begin to sail in when it starts, and are out when it ends.
 pub data Lockage { from: Level, ships: List<Ship>, starts: Int, ends: Int }
@@ -22,29 +22,22 @@ pub fn level_after(opening: Level, lockages: [Lockage]) -> Level {
 }
 
 pub fn work_out(lane: Lane, opening: Level, passages: [Passage]) -> List<Lockage> {
-  // Each lockage begins where the one before left the water, and only once that's over.
-  claim if result.size > 0 { result[0].from == opening }
-  claim every at in 1..result.size { result[at].from == result[at - 1].to() }
-  claim every at in 1..result.size { result[at - 1].ends <= result[at].starts }
-
-  // A ship enters only a chamber that stands at its own level, and never before it has arrived.
-  claim every lockage in result {
-    every ship in lockage.ships { ship.from == lockage.from and ship.arrives <= lockage.starts }
-  }
-
-  // The passages are all carried, in their order.
-  claim result.filter(it => not it.is_empty()).map(it => it.ships) == passages.map(it => it.ships)
-
-  // An empty lockage is only ever made for a passage that comes right after it.
-  claim every at in 0..result.size {
-    if result[at].is_empty() { at + 1 < result.size and not result[at + 1].is_empty() }
-  }
-
+  claim is_unbroken(opening, result)
+  claim admits_ships_safely(result)
+  claim carries(result, passages)
+  claim has_no_needless_turn(result)
   claim is_water_conserved(opening, result)
+  claim every id: Int {
+    trips(result, id) == passages.sum(it => times_listed(it.ships, id))
+  }
 
   var lockages = List<Lockage>()
-  for passage in passages {
+  for at, passage in passages {
     invariant is_water_conserved(opening, lockages)
+    invariant carries(lockages, passages[..at])
+    invariant every id: Int {
+      trips(lockages, id) == passages[..at].sum(it => times_listed(it.ships, id))
+    }
 
     level = level_after(opening, lockages)
     is_turned = level != passage.from()
@@ -61,6 +54,7 @@ pub fn work_out(lane: Lane, opening: Level, passages: [Passage]) -> List<Lockage
       })
     }
 
+    prove carries(lockages, passages[..at])
     ends = starts + sailing_minutes + lane.turn_minutes + sailing_minutes
     lockages.push(Lockage { from: passage.from(), ships: passage.ships, starts, ends })
   }
@@ -84,6 +78,37 @@ pub fn turns(passages: [Passage], lockages: [Lockage]) -> List<Turn> {
   }
 
   found
+}
+
+// Each lockage begins where the one before left the water, and only once that's over.
+pub spec fn is_unbroken(opening: Level, lockages: [Lockage]) -> Bool {
+  (lockages.size == 0 or lockages[0].from == opening) and every at in 1..lockages.size {
+    lockages[at].from == lockages[at - 1].to() and lockages[at - 1].ends <= lockages[at].starts
+  }
+}
+
+// A ship enters only a chamber that stands at its own level, and never before it has arrived.
+pub spec fn admits_ships_safely(lockages: [Lockage]) -> Bool {
+  every lockage in lockages {
+    every ship in lockage.ships { ship.from == lockage.from and ship.arrives <= lockage.starts }
+  }
+}
+
+// The passages are all carried, in their order, and no other ship is.
+pub spec fn carries(lockages: [Lockage], passages: [Passage]) -> Bool {
+  lockages.filter(it => it.ships.size > 0).map(it => it.ships) == passages.map(it => it.ships)
+}
+
+// How many times a ship is taken through.
+pub spec fn trips(lockages: [Lockage], id: Int) -> Int {
+  lockages.sum(lockage => lockage.ships.count(ship => ship.id == id))
+}
+
+// An empty lockage is only ever made for a passage that comes right after it.
+pub spec fn has_no_needless_turn(lockages: [Lockage]) -> Bool {
+  every at in 0..lockages.size {
+    if lockages[at].ships.size == 0 { at + 1 < lockages.size and lockages[at + 1].ships.size > 0 }
+  }
 }
 
 // What a chamber held when it opened, or has taken from the lake since, has either been drained

@@ -1,6 +1,6 @@
 // What a plan comes to: the lockages of both lanes, and their cost in water and in waiting.
 import ./canal { Lane, Level }
-import ./lockages { Lockage }
+import ./lockages { Lockage, admits_ships_safely, carries, has_no_needless_turn, is_unbroken }
 import ./plan { Plan }
 
 // Where each chamber stands when the day begins.
@@ -19,6 +19,19 @@ pub fn Cost.minus(self, other: Cost) -> Cost {
 pub type Schedule { narrow: List<Lockage>, wide: List<Lockage> }
 
 pub fn Schedule.new(plan: Plan, opening: Opening) -> Schedule {
+  // Each lane is worked from its own opening level, and carries just the plan's passages for it.
+  claim is_unbroken(opening.narrow, result.lockages(:narrow))
+  claim is_unbroken(opening.wide, result.lockages(:wide))
+  claim every lane: Lane { admits_ships_safely(result.lockages(lane)) }
+  claim every lane: Lane { carries(result.lockages(lane), plan.passages(lane)) }
+  claim every lane: Lane { has_no_needless_turn(result.lockages(lane)) }
+
+  // A ship that counts as planned is never left outside, or taken through twice.
+  claim every id: Int {
+    lockages.trips(result.lockages(:narrow), id) + lockages.trips(result.lockages(:wide), id)
+      == Int(plan.has(id))
+  }
+
   Schedule {
     narrow: lockages.work_out(:narrow, opening.narrow, plan.passages(:narrow)),
     wide: lockages.work_out(:wide, opening.wide, plan.passages(:wide)),
