@@ -1,6 +1,7 @@
 // Works out all that one chamber does to carry its passages, and when.
 import ./canal { Lane, Level, Ship, sailing_minutes }
 import ./passage { Passage, times_listed }
+import ./reckoning
 
 // One fill or one drain. Any ships begin to sail in when it starts, and are out when it ends.
 pub data Lockage { from: Level, ships: List<Ship>, starts: Int, ends: Int }
@@ -27,6 +28,7 @@ pub fn work_out(lane: Lane, opening: Level, passages: [Passage]) -> List<Lockage
   claim carries(result, passages)
   claim has_no_needless_turn(result)
   claim is_water_conserved(opening, result)
+  claim drains_as_reckoned(opening, result, passages)
   claim every id: Int {
     trips(result, id) == passages.sum(it => times_listed(it.ships, id))
   }
@@ -34,6 +36,7 @@ pub fn work_out(lane: Lane, opening: Level, passages: [Passage]) -> List<Lockage
   var lockages = List<Lockage>()
   for at, passage in passages {
     invariant is_water_conserved(opening, lockages)
+    invariant drains_as_reckoned(opening, lockages, passages[..at])
     invariant carries(lockages, passages[..at])
     invariant every id: Int {
       trips(lockages, id) == passages[..at].sum(it => times_listed(it.ships, id))
@@ -109,6 +112,13 @@ pub spec fn has_no_needless_turn(lockages: [Lockage]) -> Bool {
   every at in 0..lockages.size {
     if lockages[at].ships.size == 0 { at + 1 < lockages.size and lockages[at + 1].ships.size > 0 }
   }
+}
+
+spec fn drains_as_reckoned(opening: Level, lockages: [Lockage], passages: [Passage]) -> Bool {
+  empty = reckoning.empty_drains(opening, passages)
+  lockages.count(it => it.is_drain() and it.is_empty()) == empty
+    and lockages.count(it => it.is_drain()) == empty + reckoning.loaded_drains(passages)
+    and (level_after(opening, lockages) == :lake) == reckoning.is_full_after(opening, passages)
 }
 
 // What a chamber held when it opened, or has taken from the lake since, has either been drained

@@ -2,6 +2,7 @@
 import ./canal { Lane, Level }
 import ./lockages { Lockage, admits_ships_safely, carries, has_no_needless_turn, is_unbroken }
 import ./plan { Plan }
+import ./reckoning
 
 // Where each chamber stands when the day begins.
 pub data Opening { narrow: Level, wide: Level }
@@ -31,6 +32,10 @@ pub fn Schedule.new(plan: Plan, opening: Opening) -> Schedule {
     lockages.trips(result.lockages(:narrow), id) + lockages.trips(result.lockages(:wide), id)
       == Int(plan.has(id))
   }
+
+  // The totals are those of this plan.
+  claim result.cost().water == reckoning.water(plan, opening)
+  claim result.wasted_water() == reckoning.wasted_water(plan, opening)
 
   Schedule {
     narrow: lockages.work_out(:narrow, opening.narrow, plan.passages(:narrow)),
