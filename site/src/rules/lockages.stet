@@ -27,8 +27,10 @@ pub fn work_out(lane: Lane, opening: Level, passages: [Passage]) -> List<Lockage
   claim admits_ships_safely(result)
   claim carries(result, passages)
   claim has_no_needless_turn(result)
+  claim keeps_time(lane, result)
   claim is_water_conserved(opening, result)
   claim drains_as_reckoned(opening, result, passages)
+  claim waits_as_reckoned(lane, opening, result, passages)
   claim every id: Int {
     trips(result, id) == passages.sum(it => times_listed(it.ships, id))
   }
@@ -37,6 +39,7 @@ pub fn work_out(lane: Lane, opening: Level, passages: [Passage]) -> List<Lockage
   for at, passage in passages {
     invariant is_water_conserved(opening, lockages)
     invariant drains_as_reckoned(opening, lockages, passages[..at])
+    invariant waits_as_reckoned(lane, opening, lockages, passages[..at])
     invariant carries(lockages, passages[..at])
     invariant every id: Int {
       trips(lockages, id) == passages[..at].sum(it => times_listed(it.ships, id))
@@ -102,6 +105,16 @@ pub spec fn carries(lockages: [Lockage], passages: [Passage]) -> Bool {
   lockages.filter(it => it.ships.size > 0).map(it => it.ships) == passages.map(it => it.ships)
 }
 
+// Nothing starts before midnight or is cut short, and an empty lockage ends as its passage begins.
+pub spec fn keeps_time(lane: Lane, lockages: [Lockage]) -> Bool {
+  every at, lockage in lockages {
+    sailing = if lockage.ships.size == 0 { 0 } else { 10 + 10 }
+    lockage.starts >= 0
+      and lockage.ends == lockage.starts + reckoning.turn_minutes(lane) + sailing
+      and if at > 0 and lockages[at - 1].ships.size == 0 { lockages[at - 1].ends == lockage.starts }
+  }
+}
+
 // How many times a ship is taken through.
 pub spec fn trips(lockages: [Lockage], id: Int) -> Int {
   lockages.sum(lockage => lockage.ships.count(ship => ship.id == id))
@@ -114,11 +127,26 @@ pub spec fn has_no_needless_turn(lockages: [Lockage]) -> Bool {
   }
 }
 
+// The minutes from each ship's arrival until it enters, added up.
+pub spec fn waits(lockages: [Lockage]) -> Int {
+  lockages.sum(lockage => lockage.ships.sum(ship => lockage.starts - ship.arrives))
+}
+
 spec fn drains_as_reckoned(opening: Level, lockages: [Lockage], passages: [Passage]) -> Bool {
   empty = reckoning.empty_drains(opening, passages)
   lockages.count(it => it.is_drain() and it.is_empty()) == empty
     and lockages.count(it => it.is_drain()) == empty + reckoning.loaded_drains(passages)
     and (level_after(opening, lockages) == :lake) == reckoning.is_full_after(opening, passages)
+}
+
+spec fn waits_as_reckoned(
+  lane: Lane,
+  opening: Level,
+  lockages: [Lockage],
+  passages: [Passage],
+) -> Bool {
+  waits(lockages) == reckoning.lane_waiting(lane, opening, passages)
+    and (lockages.last()?.ends else 0) == reckoning.clear_at(lane, opening, passages)
 }
 
 // What a chamber held when it opened, or has taken from the lake since, has either been drained

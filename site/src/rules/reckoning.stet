@@ -1,6 +1,6 @@
 // What a plan should cost, reckoned from just its passages and the opening levels. The claims hold
 // the schedule's totals to this. So it has its own figures, and shares no code with the schedule.
-import ./canal { Level }
+import ./canal { Lane, Level }
 import ./passage { Passage }
 import ./plan { Plan }
 import ./schedule { Opening }
@@ -15,6 +15,11 @@ pub spec fn water(plan: Plan, opening: Opening) -> Int {
 pub spec fn wasted_water(plan: Plan, opening: Opening) -> Int {
   120 * empty_drains(opening.narrow, plan.passages(:narrow))
     + 200 * empty_drains(opening.wide, plan.passages(:wide))
+}
+
+pub spec fn waiting(plan: Plan, opening: Opening) -> Int {
+  lane_waiting(:narrow, opening.narrow, plan.passages(:narrow))
+    + lane_waiting(:wide, opening.wide, plan.passages(:wide))
 }
 
 // The drains that take ships down.
@@ -32,4 +37,31 @@ pub spec fn empty_drains(opening: Level, passages: [Passage]) -> Int {
 
 pub spec fn is_full_after(opening: Level, passages: [Passage]) -> Bool {
   if passages.last() is some(last) { last.ships[0].from == :sea } else { opening == :lake }
+}
+
+// Each ship waits from its arrival until its passage begins.
+pub spec fn lane_waiting(lane: Lane, opening: Level, passages: [Passage]) -> Int {
+  last = passages.last() else return 0
+  earlier = passages[..passages.size - 1]
+  begins = begins_at(lane, is_full_after(opening, earlier), clear_at(lane, opening, earlier), last)
+  lane_waiting(lane, opening, earlier) + last.ships.sum(ship => begins - ship.arrives)
+}
+
+// When the last of these ships have sailed in, been raised or lowered, and sailed out.
+pub spec fn clear_at(lane: Lane, opening: Level, passages: [Passage]) -> Int {
+  last = passages.last() else return 0
+  earlier = passages[..passages.size - 1]
+  begins = begins_at(lane, is_full_after(opening, earlier), clear_at(lane, opening, earlier), last)
+  begins + 10 + turn_minutes(lane) + 10
+}
+
+// A passage begins once its chamber is clear and at the right level, and its last ship has come.
+pub spec fn begins_at(lane: Lane, is_full: Bool, clear: Int, passage: Passage) -> Int {
+  is_level = is_full == (passage.ships[0].from == :lake)
+  ready = if is_level { clear } else { clear + turn_minutes(lane) }
+  max(ready, passage.ships.map(ship => Int(ship.arrives)).max() else 0)
+}
+
+pub spec fn turn_minutes(lane: Lane) -> Int {
+  if lane == :narrow { 15 } else { 20 }
 }

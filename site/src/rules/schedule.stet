@@ -1,6 +1,8 @@
 // What a plan comes to: the lockages of both lanes, and their cost in water and in waiting.
 import ./canal { Lane, Level }
-import ./lockages { Lockage, admits_ships_safely, carries, has_no_needless_turn, is_unbroken }
+import ./lockages {
+  Lockage, admits_ships_safely, carries, has_no_needless_turn, is_unbroken, keeps_time, waits,
+}
 import ./plan { Plan }
 import ./reckoning
 
@@ -26,6 +28,7 @@ pub fn Schedule.new(plan: Plan, opening: Opening) -> Schedule {
   claim every lane: Lane { admits_ships_safely(result.lockages(lane)) }
   claim every lane: Lane { carries(result.lockages(lane), plan.passages(lane)) }
   claim every lane: Lane { has_no_needless_turn(result.lockages(lane)) }
+  claim every lane: Lane { keeps_time(lane, result.lockages(lane)) }
 
   // A ship that counts as planned is never left outside, or taken through twice.
   claim every id: Int {
@@ -36,6 +39,7 @@ pub fn Schedule.new(plan: Plan, opening: Opening) -> Schedule {
   // The totals are those of this plan.
   claim result.cost().water == reckoning.water(plan, opening)
   claim result.wasted_water() == reckoning.wasted_water(plan, opening)
+  claim result.cost().waiting == reckoning.waiting(plan, opening)
 
   Schedule {
     narrow: lockages.work_out(:narrow, opening.narrow, plan.passages(:narrow)),
@@ -59,10 +63,32 @@ pub fn Schedule.wasted_water(self) -> Int {
 pub fn Schedule.cost(self) -> Cost {
   // Each fall of the water counts once, whatever the chamber holds, and nothing else counts.
   claim result.water == 120 * falls(@narrow) + 200 * falls(@wide)
+  claim result.waiting == waits(@narrow) + waits(@wide)
 
   Cost {
     water: @water(:narrow) + @water(:wide),
     waiting: @narrow.sum(it => it.waiting()) + @wide.sum(it => it.waiting()),
+  }
+}
+
+// Nothing in the total offsets one ship's long wait.
+pub proof fn no_wait_is_hidden(plan: Plan, opening: Opening, lane: Lane) {
+  spec schedule = Schedule(plan, opening)
+  claim every lockage in schedule.lockages(lane) {
+    every ship in lockage.ships {
+      0 <= lockage.starts - ship.arrives <= schedule.cost().waiting
+    }
+  }
+
+  waits_add_up(schedule.narrow)
+  waits_add_up(schedule.wide)
+}
+
+proof fn waits_add_up(worked: [Lockage]) {
+  require admits_ships_safely(worked)
+  claim waits(worked) >= 0
+  claim every lockage in worked {
+    every ship in lockage.ships { lockage.starts - ship.arrives <= waits(worked) }
   }
 }
 
