@@ -3,6 +3,7 @@ import unicode
 import ./canal { Ship }
 import ./passage
 import ./plan { Plan }
+import ./reckoning
 import ./schedule { Cost, Opening, Schedule }
 
 // These keep the search for the best plans quick, and a ship large enough to draw and to name.
@@ -46,16 +47,30 @@ pub type Verdict =
 
 // The ships that have no passage yet, in order of arrival.
 pub fn Day.unplanned(self, plan: Plan) -> List<Ship> {
+  claim is_permutation(result, @ships.filter(ship => not plan.has(ship.id)))
+  claim every at in 1..result.size { result[at - 1].arrives <= result[at].arrives }
+
   @ships.filter(ship => not plan.has(ship.id)).sorted_by(ship => ship.arrives)
 }
 
 pub fn Day.judge(self, plan: Plan) -> Verdict {
-  spec used = Schedule(plan, @opening).cost()
+  spec water = reckoning.water(plan, @opening)
+  spec waiting = reckoning.waiting(plan, @opening)
   claim (result == :met)
     == (@ships.size > 0
       and @ships.all(ship => plan.has(ship.id))
-      and used.water <= @budget.water
-      and used.waiting <= @budget.waiting)
+      and water <= @budget.water
+      and waiting <= @budget.waiting)
+
+  // A day that isn't passed is given a true reason, with the right amount.
+  claim match result {
+    :no_ships => @ships.size == 0
+    :unfinished(count) => 0 < count and count == @unplanned(plan).size
+    :too_much_water(excess) => 0 < excess and excess == water - @budget.water
+    :too_much_waiting(excess) =>
+      water <= @budget.water and 0 < excess and excess == waiting - @budget.waiting
+    :met => true
+  }
 
   if @ships.is_empty() { return :no_ships }
   left = @ships.count(ship => not plan.has(ship.id))
