@@ -73,8 +73,29 @@ pub data Turn { index: Size, passage: Passage, empty: Lockage?, loaded: Lockage 
 
 // Pairs passages with the lockages that were worked out from them.
 pub fn turns(passages: [Passage], lockages: [Lockage]) -> List<Turn> {
+  spec belong_together = carries(lockages, passages) and has_no_needless_turn(lockages)
+
+  // The lanes are drawn from these, so none of the lockages is lost, repeated or misplaced.
+  claim if belong_together {
+    unpaired(result) == lockages and result.size == passages.size
+  }
+
+  claim every at, turn in result {
+    turn.index == at and passages.get(at) == turn.passage and (turn.empty?.ships.size else 0) == 0
+  }
+
+  claim if belong_together {
+    every turn in result { turn.loaded.ships == turn.passage.ships }
+  }
+
   var found = List<Turn>(), empty: Lockage? = none
-  for lockage in lockages {
+  for at, lockage in lockages {
+    invariant empty
+      == if at > 0 and lockages[at - 1].ships.size == 0 { some(lockages[at - 1]) } else { none }
+    invariant if belong_together { unpaired(found) == lockages[..at - Int(empty is not none)] }
+    invariant found.map(it => it.loaded.ships)
+      == lockages[..at].filter(it => it.ships.size > 0).map(it => it.ships)
+
     if lockage.is_empty() {
       empty = lockage
     } else {
@@ -84,6 +105,14 @@ pub fn turns(passages: [Passage], lockages: [Lockage]) -> List<Turn> {
   }
 
   found
+}
+
+spec fn unpaired(paired: [Turn]) -> [Lockage] {
+  paired.flat_map(turn => if turn.empty is some(empty) {
+    [empty, turn.loaded]
+  } else {
+    [turn.loaded]
+  })
 }
 
 // Each lockage begins where the one before left the water, and only once that's over.
