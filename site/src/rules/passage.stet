@@ -11,14 +11,20 @@ pub type Passage { pub readonly lane: Lane, pub readonly ships: List<Ship> }
   claim every ship in @ships { ship.beam + 2 * side_clearance <= @lane.width }
   claim @ships.sum(ship => Int(ship.length)) + (@ships.size + 1) * end_clearance <= @lane.length
 
+// The sizes are written out, so that a slip in the lock's own figures breaks a proof.
+pub spec fn may_share(lane: Lane, ships: [Ship]) -> Bool {
+  (length, width) = if lane == :narrow { (300, 40) } else { (400, 50) }
+  ships.size > 0
+    and ships.all(ship => ships.count(it => it.id == ship.id) <= 1)
+    and ships.all(ship => ship.from == ships[0].from)
+    and ships.all(ship => 2 + ship.beam + 2 <= width)
+    and ships.sum(ship => Int(ship.length)) + (ships.size + 1) * 10 <= length
+}
+
 pub fn Passage.new(lane: Lane, take ships: List<Ship>) -> Passage {
   // Ships that may share are never turned away.
-  claim succeeds
-    == (ships.size > 0
-      and ships.all(ship => times_listed(ships, ship.id) <= 1)
-      and ships.all(ship => ship.from == ships[0].from)
-      and ships.all(ship => ship.beam + 2 * side_clearance <= lane.width)
-      and ships.sum(ship => Int(ship.length)) + (ships.size + 1) * end_clearance <= lane.length)
+  claim succeeds == may_share(lane, ships)
+  claim if succeeds { result.lane == lane and result.ships == ships }
 
   first = ships.first() else fail Refusal.no_ships
   if ships.any(ship => times_listed(ships, ship.id) > 1) { fail Refusal.same_ship_twice }

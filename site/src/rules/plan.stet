@@ -1,6 +1,6 @@
 // The order of the passages in each lane, and the moves that change it.
 import ./canal { Lane, Ship }
-import ./passage { Passage, times_listed }
+import ./passage { Passage, may_share, times_listed }
 
 // Where ships can be put: in a new passage ahead of the one at `index`, or in that passage itself.
 // The index is into the lane as it stands, before the ships have left their old places.
@@ -59,6 +59,10 @@ pub fn Plan.place(edit self, ships: [Ship], spot: Spot) {
     }
   }
 
+  // A move that fits is never refused, and lands where it was aimed.
+  claim succeeds == may_share(spot.lane, partners_at((old self).passages(spot.lane), spot) + ships)
+  claim if succeeds { is_move(old self, ships, spot, self) }
+
   changed = with_ships(@passages(spot.lane), ships, spot)
   self = match spot.lane {
     :narrow => Plan { narrow: changed, wide: without(@wide, ships) }
@@ -72,6 +76,10 @@ pub fn Plan.remove(edit self, ships: [Ship]) {
     @bookings(id) == if times_listed(ships, id) > 0 { 0 } else { (old self).bookings(id) }
   }
 
+  claim every lane: Lane {
+    lineup(@passages(lane)) == lineup_without((old self).passages(lane), ships)
+  }
+
   self = Plan { narrow: without(@narrow, ships), wide: without(@wide, ships) }
 }
 
@@ -82,6 +90,7 @@ fn bookings_in(passages: [Passage], id: Int) -> Int {
 // The spot's own lane, once the ships are there.
 fn with_ships(passages: [Passage], ships: [Ship], spot: Spot) -> List<Passage> {
   require every passage in passages { passage.lane == spot.lane }
+  require spot.index + Int(spot.joins) <= passages.size
   claim if succeeds {
     every passage in result { passage.lane == spot.lane }
   }
@@ -92,6 +101,9 @@ fn with_ships(passages: [Passage], ships: [Ship], spot: Spot) -> List<Passage> {
         == if times_listed(ships, id) > 0 { 1 } else { bookings_in(passages, id) }
     }
   }
+
+  claim succeeds == may_share(spot.lane, partners_at(passages, spot) + ships)
+  claim if succeeds { lineup(result) == lineup_with(passages, ships, spot) }
 
   (ahead, behind) = (passages[..spot.index], passages[spot.index + Int(spot.joins)..])
   partners: List<Ship> = if spot.joins { passages[spot.index].ships } else { [] }
@@ -114,10 +126,43 @@ fn without(passages: [Passage], leaving: [Ship]) -> List<Passage> {
     if passages.all(it => it.lane == lane) { result.all(it => it.lane == lane) }
   }
 
+  claim lineup(result) == lineup_without(passages, leaving)
+
   var kept = List<Passage>()
-  for passage in passages {
+  for at, passage in passages {
+    invariant lineup(kept) == lineup_without(passages[..at], leaving)
+
     if passage.without(leaving) is some(rest) { kept.push(rest) }
   }
 
   kept
+}
+
+// The ships are at the spot, and all the others have kept their lanes, partners and order.
+pub spec fn is_move(before: Plan, ships: [Ship], spot: Spot, after: Plan) -> Bool {
+  other: Lane = if spot.lane == :narrow { :wide } else { :narrow }
+  spot.index + Int(spot.joins) <= before.passages(spot.lane).size
+    and lineup(after.passages(spot.lane)) == lineup_with(before.passages(spot.lane), ships, spot)
+    and lineup(after.passages(other)) == lineup_without(before.passages(other), ships)
+}
+
+// The ships of each passage.
+spec fn lineup(passages: [Passage]) -> [[Ship]] { passages.map(it => it.ships) }
+
+spec fn lineup_without(passages: [Passage], leaving: [Ship]) -> [[Ship]] {
+  passages
+    .map(it => it.ships.filter(ship => times_listed(leaving, ship.id) == 0))
+    .filter(it => it.size > 0)
+}
+
+spec fn lineup_with(passages: [Passage], ships: [Ship], spot: Spot) -> [[Ship]] {
+  require spot.index + Int(spot.joins) <= passages.size
+
+  lineup_without(passages[..spot.index], ships)
+    + [partners_at(passages, spot) + ships]
+    + lineup_without(passages[spot.index + Int(spot.joins)..], ships)
+}
+
+spec fn partners_at(passages: [Passage], spot: Spot) -> [Ship] {
+  if spot.joins and passages.get(spot.index) is some(passage) { passage.ships } else { [] }
 }
