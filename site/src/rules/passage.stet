@@ -36,6 +36,13 @@ pub fn Passage.new(lane: Lane, take ships: List<Ship>) -> Passage {
   Passage { lane, ships }
 }
 
+// This covers a passage that was made in any way, such as by `without`.
+pub proof fn keeps_the_rule(passage: Passage) {
+  claim may_share(passage.lane, passage.ships)
+
+  prove every ship in passage.ships { times_listed(passage.ships, ship.id) <= 1 }
+}
+
 // What's left once some ships have gone, or none if that's nothing.
 pub fn Passage.without(self, leaving: [Ship]) -> Passage? {
   claim every id: Int {

@@ -33,14 +33,30 @@ pub fn Plan.lane_of(self, id: Int) -> Lane? {
 
 // Every spot in a lane, from first to last.
 pub fn Plan.spots(self, lane: Lane) -> List<Spot> {
-  List.filled_by(2 * @passages(lane).size + 1, at => Spot {
+  claim every spot: Spot { result.has(spot) == (spot.lane == lane and @has_spot(spot)) }
+
+  spots = List.filled_by(2 * @passages(lane).size + 1, at => Spot {
     lane,
     index: at / 2,
     joins: at % 2 == 1,
   })
+
+  prove every spot: Spot {
+    if spot.lane == lane and @has_spot(spot) { spots[2 * spot.index + Int(spot.joins)] == spot }
+  }
+
+  spots
 }
 
-pub fn Plan.all_spots(self) -> List<Spot> { @spots(:narrow) + @spots(:wide) }
+pub fn Plan.all_spots(self) -> List<Spot> {
+  claim every spot: Spot { result.has(spot) == @has_spot(spot) }
+
+  @spots(:narrow) + @spots(:wide)
+}
+
+pub spec fn Plan.has_spot(self, spot: Spot) -> Bool {
+  spot.index + Int(spot.joins) <= @passages(spot.lane).size
+}
 
 // The ships that a spot is with or just ahead of. There are none at the end of a lane.
 pub fn Plan.ships_at(self, spot: Spot) -> List<Ship> {
@@ -63,6 +79,14 @@ pub fn Plan.place(edit self, ships: [Ship], spot: Spot) {
   claim succeeds == may_share(spot.lane, partners_at((old self).passages(spot.lane), spot) + ships)
   claim if succeeds { is_move(old self, ships, spot, self) }
 
+  // There's no other plan that this move could have led to.
+  claim every after: Plan {
+    if is_move(old self, ships, spot, after) { succeeds and self == after }
+  } by {
+    move_fits(old self, ships, spot, after)
+    move_has_one_outcome(old self, ships, spot, self, after)
+  }
+
   changed = with_ships(@passages(spot.lane), ships, spot)
   self = match spot.lane {
     :narrow => Plan { narrow: changed, wide: without(@wide, ships) }
@@ -83,7 +107,7 @@ pub fn Plan.remove(edit self, ships: [Ship]) {
   self = Plan { narrow: without(@narrow, ships), wide: without(@wide, ships) }
 }
 
-fn bookings_in(passages: [Passage], id: Int) -> Int {
+pub fn bookings_in(passages: [Passage], id: Int) -> Int {
   passages.sum(passage => times_listed(passage.ships, id))
 }
 
@@ -141,9 +165,38 @@ fn without(passages: [Passage], leaving: [Ship]) -> List<Passage> {
 // The ships are at the spot, and all the others have kept their lanes, partners and order.
 pub spec fn is_move(before: Plan, ships: [Ship], spot: Spot, after: Plan) -> Bool {
   other: Lane = if spot.lane == :narrow { :wide } else { :narrow }
-  spot.index + Int(spot.joins) <= before.passages(spot.lane).size
+  before.has_spot(spot)
     and lineup(after.passages(spot.lane)) == lineup_with(before.passages(spot.lane), ships, spot)
     and lineup(after.passages(other)) == lineup_without(before.passages(other), ships)
+}
+
+// If a move leads to any plan at all, its ships fit there.
+proof fn move_fits(before: Plan, ships: [Ship], spot: Spot, after: Plan) {
+  require is_move(before, ships, spot, after)
+  claim may_share(spot.lane, partners_at(before.passages(spot.lane), spot) + ships)
+
+  at = lineup_without(before.passages(spot.lane)[..spot.index], ships).size
+  prove lineup(after.passages(spot.lane))[at]
+    == partners_at(before.passages(spot.lane), spot) + ships
+  passage.keeps_the_rule(after.passages(spot.lane)[at])
+}
+
+proof fn move_has_one_outcome(before: Plan, ships: [Ship], spot: Spot, one: Plan, other: Plan) {
+  require is_move(before, ships, spot, one) and is_move(before, ships, spot, other)
+  claim one == other
+
+  same_lineup(one.narrow, other.narrow, :narrow)
+  same_lineup(one.wide, other.wide, :wide)
+}
+
+proof fn same_lineup(one: [Passage], other: [Passage], lane: Lane) {
+  require lineup(one) == lineup(other)
+  require one.all(it => it.lane == lane) and other.all(it => it.lane == lane)
+  claim one == other
+
+  prove every at in 0..one.size {
+    lineup(one)[at] == lineup(other)[at] and one[at] == other[at]
+  }
 }
 
 // The ships of each passage.

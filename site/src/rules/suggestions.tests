@@ -26,18 +26,26 @@ test "a pair moves together to the lane that spills less" {
   expect found.map(it => (it.ships.size, it.spot.lane, it.change.water)) == [(2, :narrow, -80)]
 }
 
-test "no move of a ship saves more than the first suggestion" (
+test "no move of a ship or a whole passage saves more than the first suggestion" (
   wishes: List<Wish>,
   opening: Opening,
 ) {
-  few = wishes[..min(wishes.size, 8)]
-  plan = plan_from(few)
+  expect_best_move_first(plan_from(wishes[..min(wishes.size, 20)]), opening)
+}
+
+test "the best move comes first on a full day too" (wishes: [Wish; 20], opening: Opening) {
+  expect_best_move_first(plan_from(wishes), opening)
+}
+
+fn expect_best_move_first(plan: Plan, opening: Opening) {
   least = Schedule(for_plan(plan, opening).first()?.plan else plan, opening).cost().water
-  for ship in ships_from(few) {
-    for spot in plan.spots(:narrow) + plan.spots(:wide) {
-      var moved = copy plan
-      moved.place([ship], spot) catch _ { continue }
-      expect Schedule(moved, opening).cost().water >= least
+  for passage in plan.passages(:narrow) + plan.passages(:wide) {
+    for ships in passage.ships.map(ship => List.filled(1, ship)) + [passage.ships] {
+      for spot in plan.spots(:narrow) + plan.spots(:wide) {
+        var moved = copy plan
+        moved.place(ships, spot) catch _ { continue }
+        expect Schedule(moved, opening).cost().water >= least
+      }
     }
   }
 }
