@@ -51,21 +51,38 @@ fn best_few(take found: List<Suggestion>) -> List<Suggestion> {
 
 // Finds an unplanned ship that could go down in a drain that's now empty, for the least waiting.
 pub fn free_ride(plan: Plan, opening: Opening, unplanned: [Ship]) -> Suggestion? {
+  claim if result is some(ride) { is_free_ride(ride, plan, opening, unplanned) }
+
   before = Schedule(plan, opening)
   var found = List<Suggestion>()
   for ship in unplanned {
+    invariant every kept in found { is_free_ride(kept, plan, opening, unplanned) }
+
     for spot in plan.all_spots() {
+      invariant every kept in found { is_free_ride(kept, plan, opening, unplanned) }
+
       var fuller = plan
       fuller.place([ship], spot) catch _ { continue }
       after = Schedule(fuller, opening)
       if after.wasted_water() < before.wasted_water() {
         change = after.cost().minus(before.cost())
-        found.push(Suggestion { ships: [ship], spot, plan: fuller, change })
+        if change.water == 0 {
+          found.push(Suggestion { ships: [ship], spot, plan: fuller, change })
+        }
       }
     }
   }
 
   found.min_by(it => it.change.waiting)
+}
+
+// The same water is spent, and less of it runs out with no ship.
+spec fn is_free_ride(ride: Suggestion, plan: Plan, opening: Opening, unplanned: [Ship]) -> Bool {
+  is_as_described(ride, plan, opening)
+    and ride.ships.size == 1
+    and unplanned.has(ride.ships[0])
+    and ride.change.water == 0
+    and reckoning.wasted_water(ride.plan, opening) < reckoning.wasted_water(plan, opening)
 }
 
 // A suggestion makes the move that it names, saves water, costs just what it says, and doesn't save
