@@ -40,15 +40,21 @@ pub view DayEditor(on.close) {
 }
 
 fn remove(ship: Ship) {
-  desk.change_own_day(Day { ..desk.day, ships: desk.day.ships.filter(it => it.id != ship.id) })
+  var changed = desk.day
+  changed.remove(ship.id)
+  desk.change_own_day(changed)
 }
 
-fn set_budget(budget: Cost) { desk.change_own_day(Day { ..desk.day, budget }) }
+fn set_budget(budget: Cost) {
+  var changed = desk.day
+  changed.budget = budget
+  desk.change_own_day(changed)
+}
 
 fn set_opening(lane: Lane, level: Level) {
-  var opening = desk.day.opening
-  if lane == :narrow { opening.narrow = level } else { opening.wide = level }
-  desk.change_own_day(Day { ..desk.day, opening })
+  var changed = desk.day
+  if lane == :narrow { changed.opening.narrow = level } else { changed.opening.wide = level }
+  desk.change_own_day(changed)
 }
 
 view Settings() {

@@ -5,12 +5,13 @@ import storage
 import extra/undo { History }
 import ./rules/day { Day }
 import ./rules/plan { Plan }
+import ./rules/saved_day { SavedDay }
 import ./rules/schedule { Schedule }
 import ./rules/season { Lesson }
 import ./rules/sketch { Sketch }
 
 // Each day's plan is kept under the day's name.
-data Saved { plans: Map<Text, Sketch>, own_day: Day? = none }
+data Saved { plans: Map<Text, Sketch>, own_day: SavedDay? = none }
 Saved is Json
 
 live store = storage.slot("desk", first_visit(), on.outside_change: @history.clear())
@@ -37,7 +38,11 @@ fn first_visit() -> Saved {
 }
 
 fn day_for(chosen: Lesson) -> Day {
-  if chosen == :own_day and @store.value.own_day is some(own) { own } else { chosen.day() }
+  if chosen == :own_day and @store.value.own_day is some(own) {
+    own.restore()
+  } else {
+    chosen.day()
+  }
 }
 
 fn plan_for(chosen: Lesson) -> Plan {
@@ -68,7 +73,7 @@ pub fn replace_own_day(next: Day) { save_own_day(next, Plan()) }
 fn save_own_day(next: Day, its_plan: Plan) {
   @history.record(@store.value)
   @store.change(saved => {
-    saved.own_day = next
+    saved.own_day = SavedDay(next)
     saved.plans[Lesson.own_day.name] = Sketch(its_plan)
   })
 }

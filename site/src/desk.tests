@@ -1,4 +1,4 @@
-import test_tabs { css, open_blank_tab, open_tab }
+import test_tabs { BrowserTab, css, open_blank_tab, open_tab }
 import ./steps { arrivals, finish_first_day, put, ship, ships_in, totals, two_going_up }
 
 with test_tabs
@@ -64,4 +64,32 @@ test "saved text that can't be read gives a first visit" {
   tab.store(:local, "desk", "[oops")
   tab.visit("/")
   expect ships_in(tab, "narrow") == ["Marigold", "Osprey"]
+}
+
+// This is how the page's first version saved a day of one's own.
+const saved_own_day = """
+  \{"plans":\{"own_day":\{"narrow":[[1]],"wide":[[2]]}},"own_day":\{"ships":[
+  \{"id":1,"name":"Owl","kind":"bulk","length":50,"beam":9,"from":"lake","arrives":0},
+  \{"id":2,"name":"Whale","kind":"tanker","length":380,"beam":46,"from":"sea","arrives":1439}],
+  "opening":\{"narrow":"sea","wide":"lake"},"budget":\{"water":320,"waiting":15}}}
+  """
+
+fn open_own_day(saved: Str) -> BrowserTab {
+  tab = open_blank_tab()
+  tab.store(:local, "desk", saved)
+  tab.visit("/")
+  tab.click(css("[role=tab]:last-child"))
+  tab
+}
+
+test "a day that an earlier version saved is still read" {
+  expect totals(open_own_day(saved_own_day))
+    == ["320 of 320 ML", "15 of 15 min", "Every ship is through, within both limits."]
+}
+
+test "a saved ship that's too short, too large or named twice goes, with its passage" {
+  (good, bad) = each((":380,", ":49,"), (":380,", ":381,"), (":46,", ":47,"), ("Whale", "OWL"))
+  tab = open_own_day(saved_own_day.replace(good, bad))
+  expect ships_in(tab, "narrow") == ["Owl"] and totals(tab)[0] == "120 of 320 ML"
+  expect ships_in(tab, "wide").is_empty() and arrivals(tab).is_empty()
 }

@@ -14,17 +14,54 @@ pub const max_name_length = 16
 pub type Limit = Int where 0 <= it <= 99_999, "Give a whole number from 0 to 99,999."
 
 // `budget` is the water allowance, and the most waiting that the ships will put up with.
-pub data Day { ships: List<Ship>, opening: Opening, budget: Cost }
+pub type Day { pub readonly ships: List<Ship>, pub opening: Opening, pub budget: Cost }
   where Limit.of(budget.water) is not none
     and Limit.of(budget.waiting) is not none
     and ships.size <= max_ships
     and every at in 1..ships.size { ships[at - 1].id < ships[at].id }
+  claim are_welcome(@ships)
+
+pub spec fn are_welcome(ships: [Ship]) -> Bool {
+  every ship in ships {
+    has_allowed_size(ship) and has_short_name(ship) and every other in ships {
+      other.id == ship.id or not is_same_name(other.name, ship.name)
+    }
+  }
+}
+
+// A day starts with no ships, and only `admit` gives it any.
+pub fn Day.new(opening: Opening, budget: Cost) -> Day { Day { ships: [], opening, budget } }
+
+// The figures are written out, so that a slip in the limits that `admit` uses breaks a proof.
+pub fn has_allowed_size(ship: Ship) -> Bool { 50 <= ship.length <= 380 and ship.beam <= 46 }
+fn has_short_name(ship: Ship) -> Bool { 1 <= ship.name.char_count() <= 16 }
+
+fn is_same_name(one: Str, other: Str) -> Bool { unicode.name_key(one) == unicode.name_key(other) }
+
+// No day has a ship that could never be given a passage.
+pub proof fn every_ship_fits_a_lane(day: Day) {
+  claim every ship in day.ships { passage.may_share(:wide, [ship]) }
+}
 
 pub type Unwelcome = day_is_full | bad_name | name_taken | too_short | too_long | too_wide
 
 // The ship is given a new id.
 pub fn Day.add(edit self, take ship: Ship) {
   claim if fails { identical(self, old self) } else { passage.fits_alone(ship, :wide) }
+
+  @admit(Ship { ..ship, id: (@ships.last()?.id else 0) + 1 })
+}
+
+// The ship keeps its id, which a saved plan may know it by.
+pub fn Day.admit(edit self, take ship: Ship) {
+  require @ships.all(it => it.id < ship.id)
+  claim succeeds
+    == (old @ships.size < 20
+      and has_allowed_size(ship)
+      and has_short_name(ship)
+      and (old @ships).all(it => not is_same_name(it.name, ship.name)))
+  claim if fails { identical(self, old self) } else { @ships == old @ships + [ship] }
+  claim @opening == old @opening and @budget == old @budget
 
   if @ships.size == max_ships { fail Unwelcome.day_is_full }
   if not (1 <= ship.name.char_count() <= max_name_length) { fail Unwelcome.bad_name }
@@ -35,7 +72,13 @@ pub fn Day.add(edit self, take ship: Ship) {
   if ship.length < min_length { fail Unwelcome.too_short }
   if ship.length > passage.max_length(:wide) { fail Unwelcome.too_long }
   if ship.beam > passage.max_beam(:wide) { fail Unwelcome.too_wide }
-  @ships.push(Ship { ..ship, id: (@ships.last()?.id else 0) + 1 })
+  @ships.push(ship)
+}
+
+pub fn Day.remove(edit self, id: Int) {
+  claim @ships == (old @ships).filter(ship => ship.id != id)
+
+  @ships.retain(ship => ship.id != id)
 }
 
 pub type Verdict =

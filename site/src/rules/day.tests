@@ -45,3 +45,14 @@ test "a day takes twenty ships" {
   for id in 3..=20 { day.add(up(id)) }
   expect day.add(up(21)) fails Unwelcome.day_is_full
 }
+
+test "a name is the same however it's cased, spaced or composed" {
+  var day = day_with(0, 0)
+  day.add(Ship { ..up(7), name: "Éider" })
+  expect day.add(Ship {
+    ..up(7),
+    name: each("éIDER", " Éider ", "E\u{301}ider"),
+  }) fails Unwelcome.name_taken
+
+  expect day.add(Ship { ..up(7), name: "Eider" }) succeeds
+}

@@ -11,7 +11,25 @@ const names: List<Text> = [
 ]
 
 pub fn from_seed(seed: Int) -> Day {
-  var dice = random.new(seed), ships = List<Ship>(), arrives = 6 * 60
+  var dice = random.new(seed)
+  ships = roll_ships(edit dice)
+  opening = Opening { narrow: Level.all[dice.below(2)], wide: Level.all[dice.below(2)] }
+
+  // The limits leave a little slack around a plan from the thriftier half of those found.
+  found = trade_offs.search(ships, opening)
+  par = found[(found.size - 1) / 2].cost
+  var made_up = Day(opening, Cost { water: par.water + 20, waiting: par.waiting + 15 })
+  for ship in ships {
+    made_up.admit(ship) catch _ { panic("the names are few, and differ") }
+  }
+
+  made_up
+}
+
+fn roll_ships(edit dice: random.Rng) -> List<Ship> {
+  claim every ship in result { day.has_allowed_size(ship) }
+
+  var ships = List<Ship>(), arrives = 6 * 60
   for id, name in names {
     length = 10 * if dice.chance(0.7) { 8 + dice.below(11) } else { 19 + dice.below(17) }
     kind = Kind.all[dice.below(Kind.all.size)]
@@ -20,12 +38,7 @@ pub fn from_seed(seed: Int) -> Day {
     arrives += 5 * (1 + dice.below(7))
   }
 
-  opening = Opening { narrow: Level.all[dice.below(2)], wide: Level.all[dice.below(2)] }
-
-  // The limits leave a little slack around a plan from the thriftier half of those found.
-  found = trade_offs.search(ships, opening)
-  par = found[(found.size - 1) / 2].cost
-  Day { ships, opening, budget: Cost { water: par.water + 20, waiting: par.waiting + 15 } }
+  ships
 }
 
 test "a made-up day's limits can be met" {

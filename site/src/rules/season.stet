@@ -25,17 +25,15 @@ pub table brief(lesson: Lesson) -> Str {
 pub fn Lesson.next(self) -> Lesson? { Lesson.all.get(Int(self) + 1) }
 
 pub fn Lesson.day(self) -> Day {
-  listed = arrivals(self)
-  ships = List.filled_by(listed.size, id => {
-    (hour, minute, from, name, kind, length, beam) = listed[id]
-    Ship { id, name, kind, length, beam, from, arrives: hour * 60 + minute }
-  })
-
-  Day {
-    ships,
-    opening: Opening { narrow: @narrow, wide: @wide },
-    budget: Cost { water: @allowance, waiting: @waiting },
+  opening = Opening { narrow: @narrow, wide: @wide }
+  var day = Day(opening, Cost { water: @allowance, waiting: @waiting })
+  for id, arrival in arrivals(self) {
+    (hour, minute, from, name, kind, length, beam) = arrival
+    ship = Ship { id, name, kind, length, beam, from, arrives: hour * 60 + minute }
+    day.admit(ship) catch _ { panic("a set day has a ship that it can't take") }
   }
+
+  day
 }
 
 // The hour and minute, where the ship comes from, and its name, kind, length and beam.
