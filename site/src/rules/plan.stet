@@ -27,6 +27,11 @@ pub fn Plan.bookings(self, id: Int) -> Int { bookings_in(@narrow, id) + bookings
 pub fn Plan.has(self, id: Int) -> Bool { @bookings(id) > 0 }
 pub fn Plan.is_empty(self) -> Bool { @narrow.is_empty() and @wide.is_empty() }
 
+// Each planned ship is one of these, and doesn't just have the same id.
+pub spec fn Plan.draws_on(self, ships: [Ship]) -> Bool {
+  are_among(lineup(@narrow), ships) and are_among(lineup(@wide), ships)
+}
+
 pub fn Plan.lane_of(self, id: Int) -> Lane? {
   Lane.all.first_where(lane => bookings_in(@passages(lane), id) > 0)
 }
@@ -196,6 +201,36 @@ proof fn same_lineup(one: [Passage], other: [Passage], lane: Lane) {
 
   prove every at in 0..one.size {
     lineup(one)[at] == lineup(other)[at] and one[at] == other[at]
+  }
+}
+
+pub proof fn move_brings_no_stranger(
+  before: Plan,
+  ship: Ship,
+  spot: Spot,
+  after: Plan,
+  ships: [Ship],
+) {
+  require is_move(before, [ship], spot, after) and before.draws_on(ships) and ships.has(ship)
+  claim after.draws_on(ships)
+
+  passages = before.passages(spot.lane)
+  rest_are_among(before.narrow, [ship], ships)
+  rest_are_among(before.wide, [ship], ships)
+  rest_are_among(passages[..spot.index], [ship], ships)
+  rest_are_among(passages[spot.index + Int(spot.joins)..], [ship], ships)
+  prove are_among([partners_at(passages, spot) + [ship]], ships)
+  prove are_among(lineup_with(passages, [ship], spot), ships)
+}
+
+proof fn rest_are_among(passages: [Passage], leaving: [Ship], ships: [Ship]) {
+  require are_among(lineup(passages), ships)
+  claim are_among(lineup_without(passages, leaving), ships)
+}
+
+spec fn are_among(groups: [[Ship]], ships: [Ship]) -> Bool {
+  every group in groups {
+    every ship in group { ships.has(ship) }
   }
 }
 
