@@ -54,7 +54,7 @@ pub fn Day.add(edit self, take ship: Ship) {
 
 // The ship keeps its id, which a saved plan may know it by.
 pub fn Day.admit(edit self, take ship: Ship) {
-  require @ships.all(it => it.id < ship.id)
+  require @ships.size == 0 or @ships[@ships.size - 1].id < ship.id
   claim succeeds
     == (old @ships.size < 20
       and has_allowed_size(ship)
