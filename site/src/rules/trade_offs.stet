@@ -1,6 +1,7 @@
 // Plans a whole day from nothing, to show what each amount of water buys in waiting.
 import ./canal { Ship }
 import ./plan { Plan }
+import ./reckoning
 import ./schedule { Cost, Opening, Schedule }
 
 // A partial plan is given up once this many others are as good in both water and waiting.
@@ -11,8 +12,13 @@ pub data TradeOff { plan: Plan, cost: Cost }
 // The best plans found, from the least water to the least waiting. The ships are added in order of
 // arrival to the most promising plans so far, so a better plan than these may exist.
 pub fn search(ships: [Ship], opening: Opening) -> List<TradeOff> {
+  claim every choice in result { is_offer_for(choice, ships, opening) }
+
   var drafts: List<TradeOff> = [TradeOff { plan: Plan(), cost: Cost { water: 0, waiting: 0 } }]
-  for ship in ships.sorted_by(it => it.arrives) {
+  arriving = ships.sorted_by(it => it.arrives)
+  for at, ship in arriving {
+    invariant every draft in drafts { is_offer_for(draft, arriving[..at], opening) }
+
     drafts =
       best(drafts.flat_map(draft => ways_to_add(ship, draft.plan, opening)), rivals_to_give_up)
   }
@@ -20,7 +26,23 @@ pub fn search(ships: [Ship], opening: Opening) -> List<TradeOff> {
   best(drafts, 1)
 }
 
+// The plan has just these ships, and costs what it says.
+spec fn is_offer_for(choice: TradeOff, ships: [Ship], opening: Opening) -> Bool {
+  has_true_cost(choice, opening)
+    and every id: Int { choice.plan.has(id) == (ships.count(it => it.id == id) > 0) }
+}
+
+spec fn has_true_cost(choice: TradeOff, opening: Opening) -> Bool {
+  choice.cost.water == reckoning.water(choice.plan, opening)
+    and choice.cost.waiting == reckoning.waiting(choice.plan, opening)
+}
+
 fn ways_to_add(ship: Ship, draft: Plan, opening: Opening) -> List<TradeOff> {
+  claim every way in result {
+    has_true_cost(way, opening)
+      and every id: Int { way.plan.has(id) == (id == ship.id or draft.has(id)) }
+  }
+
   draft.all_spots().filter_map(spot => {
     var plan = draft
     plan.place([ship], spot) catch _ { return none }
@@ -29,6 +51,8 @@ fn ways_to_add(ship: Ship, draft: Plan, opening: Opening) -> List<TradeOff> {
 }
 
 fn best(take candidates: List<TradeOff>, max_rivals: Int) -> List<TradeOff> {
+  claim every choice in result { (old candidates).has(choice) }
+
   candidates.sort_by(it => (it.cost.water, it.cost.waiting))
   var kept = List<TradeOff>()
   for candidate in take candidates {
