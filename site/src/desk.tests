@@ -1,5 +1,7 @@
-import test_tabs { BrowserTab, css, open_blank_tab, open_tab }
-import ./steps { arrivals, finish_first_day, put, ship, ships_in, totals, two_going_up }
+import test_tabs { css, open_blank_tab, open_tab }
+import ./steps {
+  arrivals, finish_first_day, open_own_day, put, ship, ships_in, totals, two_going_up,
+}
 
 with test_tabs
 
@@ -73,14 +75,6 @@ const saved_own_day = """
   \{"id":2,"name":"Whale","kind":"tanker","length":380,"beam":46,"from":"sea","arrives":1439}],
   "opening":\{"narrow":"sea","wide":"lake"},"budget":\{"water":320,"waiting":15}}}
   """
-
-fn open_own_day(saved: Str) -> BrowserTab {
-  tab = open_blank_tab()
-  tab.store(:local, "desk", saved)
-  tab.visit("/")
-  tab.click(css("[role=tab]:last-child"))
-  tab
-}
 
 test "a day that an earlier version saved is still read" {
   expect totals(open_own_day(saved_own_day))

@@ -1,8 +1,32 @@
 // What the page tests do and read, in a scheduler's terms.
-import test_tabs { BrowserTab, css, open_tab }
+import json
+import test_tabs { BrowserTab, css, open_blank_tab, open_tab }
+import ./rules/plan { Plan }
+import ./rules/saved_day { SavedDay }
+import ./rules/schedule { Cost, Opening }
+import ./rules/sketch { Sketch }
 
 // A first visit has Marigold and then Osprey going up the narrow lane.
 pub fn two_going_up() -> BrowserTab { open_tab("/") }
+
+pub fn open_own_day(saved: Str) -> BrowserTab {
+  tab = open_blank_tab()
+  tab.store(:local, "desk", saved)
+  tab.store(:tab, "day", `"own_day"`)
+  tab.visit("/")
+  tab
+}
+
+data OwnPlan { own_day: Sketch }
+data OwnDesk { plans: OwnPlan, own_day: SavedDay }
+OwnDesk is json.Json
+
+// Opens a day of one's own that has just this plan's ships, and limits of 0.
+pub fn open_plan(plan: Plan, opening: Opening) -> BrowserTab {
+  ships = (plan.passages(:narrow) + plan.passages(:wide)).flat_map(it => it.ships).sorted_by(it => it.id)
+  own_day = SavedDay { ships, opening, budget: Cost { water: 0, waiting: 0 } }
+  open_own_day(json.encode(OwnDesk { plans: OwnPlan { own_day: Sketch(plan) }, own_day }))
+}
 
 pub fn ship(name: Str) -> Text { css(".ship strong", text: name) }
 

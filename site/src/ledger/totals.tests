@@ -1,5 +1,9 @@
-import test_tabs { css }
-import ../steps { finish_first_day, put, totals, two_going_up }
+import random
+import test_tabs { BrowserTab, css }
+import ../rules/canal { Lane, Level }
+import ../rules/helpers { Wish, keepers_totals, plan_from }
+import ../rules/schedule { Opening }
+import ../steps { finish_first_day, open_plan, put, ships_in, totals, two_going_up }
 
 with test_tabs
 
@@ -28,4 +32,44 @@ test "a finished plan is judged on its water, and then on its waiting" {
     "200 of 90 min",
     "Within the allowance, but the ships wait 110 min too long.",
   ]
+}
+
+// Adds up figures such as "1,200 ML" and "waits 5 min".
+fn sum_shown(tab: BrowserTab, selector: Str) -> Int {
+  tab.texts(css(selector)).sum(text => {
+    text.replace(",", "").split(' ').list().filter_map(word => word.to_int()).sum()
+  })
+}
+
+// Each run opens a browser, so there are just a few, from seeds.
+test "on a full day, the lanes, the log and the totals all agree with a lock keeper" {
+  set_time_limit(120s)
+  seed = each(0..8)
+  opening = Opening { narrow: Level.all[seed % 2], wide: Level.all[seed / 2 % 2] }
+  var dice = random.new(seed)
+  plan = plan_from(List.filled_by(20, _ => Wish {
+    from: Level.all[dice.below(2)],
+    length: 50 + dice.below(150),
+    arrives: dice.below(300),
+    lane: Lane.all[dice.below(2)],
+    spot: u8(dice.below(256)),
+  }))
+
+  kept = keepers_totals(plan, opening)
+  tab = open_plan(plan, opening)
+  for figures in ["#water b", ".lane .spent"] { expect sum_shown(tab, figures) == kept.water }
+  for figures in ["#waiting b", ".aboard small", "#log tbody td:last-child"] {
+    expect sum_shown(tab, figures) == kept.waiting
+  }
+
+  for (lane, level) in [(Lane.narrow, opening.narrow), (Lane.wide, opening.wide)] {
+    expect ships_in(tab, lane.name)
+      == plan.passages(lane).flat_map(it => it.ships.map(ship => ship.name))
+
+    var is_full = level == :lake
+    for heading in tab.texts(css("#lane-{lane.name} .lockage > strong")) {
+      expect is_full == (heading is "Down to the sea" | "Empty drain")
+      is_full = not is_full
+    }
+  }
 }

@@ -1,5 +1,7 @@
 import ./canal { Lane, Level, Meters, Ship, TimeOfDay }
+import ./passage { Passage }
 import ./plan { Plan, Spot }
+import ./schedule { Cost, Opening }
 
 // A ship on its way up from the sea.
 pub fn up(id: Int, length: Meters = 100, beam: Meters = 20, arrives: TimeOfDay = 360) -> Ship {
@@ -44,4 +46,32 @@ pub fn plan_from(wishes: [Wish]) -> Plan {
   }
 
   plan
+}
+
+pub fn keepers_totals(plan: Plan, opening: Opening) -> Cost {
+  narrow = keep_lock(:narrow, opening.narrow, plan.passages(:narrow))
+  wide = keep_lock(:wide, opening.wide, plan.passages(:wide))
+  Cost { water: narrow.water + wide.water, waiting: narrow.waiting + wide.waiting }
+}
+
+// A lock keeper who goes through the day by the minute, and measures what leaves the chamber.
+fn keep_lock(lane: Lane, opening: Level, passages: [Passage]) -> Cost {
+  (area, turn) = if lane == :narrow { (300 * 40, 15) } else { (400 * 50, 20) }
+  var height = if opening == :lake { 10 } else { 0 }
+  var now = 0, cubic_meters = 0, waiting = 0
+  for passage in passages {
+    outside = if passage.ships[0].from == :lake { 10 } else { 0 }
+    if height != outside { now += turn }
+    while passage.ships.any(ship => ship.arrives > now) { now += 1 }
+    for ship in passage.ships { waiting += now - ship.arrives }
+
+    for next_height in [outside, 10 - outside] {
+      cubic_meters += area * max(0, height - next_height)
+      height = next_height
+    }
+
+    now += 10 + turn + 10
+  }
+
+  Cost { water: cubic_meters / 1000, waiting }
 }
