@@ -21,7 +21,7 @@ pub view Advice() {
         <a href="#best-plans">"Compare with the best whole plans"</a>
       }
     }
-    for suggestion in @found key describe(suggestion) {
+    for suggestion in @found key (suggestion.ships[0].id, describe(suggestion)) {
       <article>
         <p>{describe(suggestion)}</p>
         <small>

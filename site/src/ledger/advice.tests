@@ -1,5 +1,8 @@
 import test_tabs { css }
-import ../steps { put, ships_in, totals, two_going_up }
+import ../rules/canal { Ship }
+import ../rules/helpers { down, plan_of }
+import ../rules/schedule { Opening }
+import ../steps { open_plan, put, ships_in, totals, two_going_up }
 
 with test_tabs
 
@@ -34,4 +37,26 @@ test "a ship that could use an empty drain is pointed out, until it does" {
   expect tab.has_text(css(".hint"), "Put Calypso before Osprey in the narrow lane")
   put(tab, "Calypso", "before Osprey in the narrow lane")
   expect totals(tab)[0] == "120 of 500 ML" and tab.count(css(".hint")) == 0
+}
+
+test "the page doesn't say that no move saves water while a whole passage's would" {
+  tab = open_plan(plan_of([], wide: [[down(1), down(2)]]), Opening { narrow: :lake, wide: :lake })
+  expect not tab.is_visible("No single move would save water.")
+  tab.click("Apply: Put Ship 1 and Ship 2 last in the narrow lane")
+  expect totals(tab)[0] == "120 of 0 ML" and tab.is_visible("No single move would save water.")
+}
+
+test "two moves that are worded alike are both offered" {
+  salt = Ship { ..down(1, arrives: 0), name: "Salt" }
+  spray = Ship { ..down(2, arrives: 0), name: "Spray" }
+  namesake = Ship { ..down(3, length: 280, arrives: 0), name: "Salt and Spray" }
+  tab = open_plan(plan_of([], wide: [[salt, spray], [namesake]]), Opening {
+    narrow: :sea,
+    wide: :lake,
+  })
+
+  expect tab.texts(css("#advice small"))
+    == ["Saves 80 ML and 45 min of waiting", "Saves 80 ML and 30 min of waiting"]
+  tab.click(css("#advice article:last-child button"))
+  expect ships_in(tab, "narrow") == ["Salt", "Spray"]
 }
