@@ -89,7 +89,6 @@ pub fn Plan.place(edit self, ships: [Ship], spot: Spot) {
     if is_move(old self, ships, spot, after) { succeeds and self == after }
   } by {
     move_fits(old self, ships, spot, after)
-    move_has_one_outcome(old self, ships, spot, self, after)
   }
 
   changed = with_ships(@passages(spot.lane), ships, spot)
@@ -181,27 +180,7 @@ proof fn move_fits(before: Plan, ships: [Ship], spot: Spot, after: Plan) {
   claim may_share(spot.lane, partners_at(before.passages(spot.lane), spot) + ships)
 
   at = lineup_without(before.passages(spot.lane)[..spot.index], ships).size
-  prove lineup(after.passages(spot.lane))[at]
-    == partners_at(before.passages(spot.lane), spot) + ships
   passage.keeps_the_rule(after.passages(spot.lane)[at])
-}
-
-proof fn move_has_one_outcome(before: Plan, ships: [Ship], spot: Spot, one: Plan, other: Plan) {
-  require is_move(before, ships, spot, one) and is_move(before, ships, spot, other)
-  claim one == other
-
-  same_lineup(one.narrow, other.narrow, :narrow)
-  same_lineup(one.wide, other.wide, :wide)
-}
-
-proof fn same_lineup(one: [Passage], other: [Passage], lane: Lane) {
-  require lineup(one) == lineup(other)
-  require one.all(it => it.lane == lane) and other.all(it => it.lane == lane)
-  claim one == other
-
-  prove every at in 0..one.size {
-    lineup(one)[at] == lineup(other)[at] and one[at] == other[at]
-  }
 }
 
 pub proof fn move_brings_no_stranger(
@@ -219,8 +198,6 @@ pub proof fn move_brings_no_stranger(
   rest_are_among(before.wide, [ship], ships)
   rest_are_among(passages[..spot.index], [ship], ships)
   rest_are_among(passages[spot.index + Int(spot.joins)..], [ship], ships)
-  prove are_among([partners_at(passages, spot) + [ship]], ships)
-  prove are_among(lineup_with(passages, [ship], spot), ships)
 }
 
 proof fn rest_are_among(passages: [Passage], leaving: [Ship], ships: [Ship]) {

@@ -21,7 +21,6 @@ pub fn SavedDay.restore(self) -> Day {
 
   var restored = Day(@opening, @budget)
   for at, ship in @ships {
-    invariant restored.opening == @opening and restored.budget == @budget
     invariant if are_welcome(@ships) { restored.ships == @ships[..at] }
 
     restored.admit(ship) catch _ { continue }

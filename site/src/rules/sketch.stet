@@ -25,8 +25,6 @@ fn add_passage(edit plan: Plan, lane: Lane, ids: [Int], ships: [Ship]) {
 
   index = plan.passages(lane).size
   for id in ids {
-    invariant plan.draws_on(ships)
-
     ship = ships.first_where(it => it.id == id) else continue
     if plan.has(id) { continue }
     spot = Spot { lane, index, joins: plan.passages(lane).size > index }

@@ -38,7 +38,6 @@ fn best_few(take found: List<Suggestion>) -> List<Suggestion> {
   // Two moves with the same effect are usually one idea, such as A joining B and B joining A.
   var distinct = List<Suggestion>()
   for at, suggestion in found {
-    invariant every kept in distinct { found.has(kept) }
     invariant distinct.first() == found[..at].first()
 
     if distinct.size < max_suggestions and distinct.all(it => it.change != suggestion.change) {
@@ -59,8 +58,6 @@ pub fn free_ride(plan: Plan, opening: Opening, unplanned: [Ship]) -> Suggestion?
     invariant every kept in found { is_free_ride(kept, plan, opening, unplanned) }
 
     for spot in plan.all_spots() {
-      invariant every kept in found { is_free_ride(kept, plan, opening, unplanned) }
-
       var fuller = plan
       fuller.place([ship], spot) catch _ { continue }
       after = Schedule(fuller, opening)
@@ -132,16 +129,7 @@ fn saving_moves(plan: Plan, opening: Opening, groups: [List<Ship>]) -> List<Sugg
   }
 
   var found = List<Suggestion>()
-  for at, ships in groups {
-    invariant every kept in found { is_honest(kept, plan, opening) }
-    invariant every best: Int {
-      if is_as_good(best, found) {
-        every tried in groups[..at] { cannot_beat(best, plan, opening, tried) }
-      }
-    }
-
-    found += saving_moves_of(plan, opening, ships)
-  }
+  for ships in groups { found += saving_moves_of(plan, opening, ships) }
 
   found
 }
@@ -156,7 +144,6 @@ fn saving_moves_of(plan: Plan, opening: Opening, ships: [Ship]) -> List<Suggesti
   var found = List<Suggestion>()
   spots = plan.all_spots()
   for at, spot in spots {
-    invariant every kept in found { is_honest(kept, plan, opening) }
     invariant every best: Int {
       if is_as_good(best, found) {
         every tried in spots[..at] { cannot_beat_at(best, plan, opening, ships, tried) }
