@@ -44,35 +44,74 @@ The brief leaves these open, so they're choices:
 - An empty fill or drain is timed to end as its passage begins, but can't start before midnight.
   A plan that runs past the next midnight still counts against its own day.
 - A plan may go over its limits. The page says by how much.
-- A day of your own has up to 20 ships, of 50 m or more, with different names of up to 16 letters.
+- Any day has up to 20 ships, each of 50 m or more and fitting a lane, with different names of 1 to
+  16 letters. A saved ship that breaks this, as after an edit by hand, is left out of its day.
+- A "single move" takes one planned ship, or one whole passage, to another place in either lane.
+  Sending a ship back to the arrivals isn't one, and nor is swapping two.
 
 ## What's proved
 
-The claims are in site/src/rules/, which has no vars or views.
+The claims are in site/src/rules/, which has no vars or views. These hold of the schedule of any
+plan, from any opening levels:
 
-- **A ship enters only a chamber that stands at its own level.** Each fill or drain begins where the
-  one before left the water, and only once that's over. No ship enters before it has arrived. Every
-  passage is carried, in order, and an empty lockage is only made just before one that needs it.
-- **Ships share a passage only if they're going the same way and fit with clearance.** No passage
-  can exist that breaks this, and different ships that keep to it can always be made into one.
+- **A ship enters only a chamber that stands at its own level.** Each lane starts from its own
+  opening level. Each fill or drain begins where the one before left the water, only once that's
+  over, and takes the time given above. No ship enters before it has arrived.
+- Each lane carries just the plan's passages for it, in order, so each planned ship goes through
+  once. An empty lockage is only made just before a passage that needs it. The rows that a lane is
+  drawn from hold each lockage once.
+- **Ships share a passage only if they're going the same way and fit with clearance,** at the sizes
+  given above. No passage can exist that breaks this.
 - **Water use counts each draining exactly once, with or without a ship,** and counts nothing else.
-- No ship is in a plan twice. Moving ships neither adds nor drops another, and a move that's refused
-  changes nothing.
-- A suggestion with an Apply button saves water, changes the totals by just the amounts that it
-  carries, and leaves no ship out.
+- The total of waiting is each ship's wait added up, with every passage begun as soon as it can be.
+  No wait is negative, or more than the total.
+- Both totals, and the water that carries no ship, equal a separate reckoning from just the plan and
+  the opening levels (reckoning.stet).
+
+And of plans, advice and days:
+
+- A move is accepted just when its ships may share there, and lands where it was aimed. The other
+  ships keep their lanes and order, none is in a plan twice, and a refused move changes nothing.
+- A suggestion with an Apply button holds the plan that its move leads to. That saves water, changes
+  the totals by just the amounts that it carries, and leaves no ship out.
+- **If there's no suggestion, no single move would save water.** Otherwise none saves more than the
+  first.
+- A ride in an empty drain that's hinted at takes no more water, and leaves less of it wasted.
+- Each whole plan that the search offers has all the day's ships, and costs what it says.
 - A day is passed just when it has ships, all are planned, and both totals are within their limits.
+  If it isn't, the reason and its amount are true.
+- Every day's ships are 50 m or more, fit a lane and are differently named, whether it's set, made
+  up, entered or saved. A ship that keeps to the rules is never refused by a day that has room.
+- A plan that's read back holds only its day's own ships. A day comes back whole from its saved
+  record.
+
+### Where the proofs stop
+
+- They end at the values that the rules return. That the page gives them the open day and its plan,
+  and draws their answers, is only tested.
+- They're about calls that return. They don't rule out a panic, such as an overflow.
+- Which names count as the same is left to Stet's `unicode.name_key`.
+
+## What's checked as it runs
+
+- A day has at most 20 ships, with rising ids, and limits from 0 to 99,999. Saved text that breaks
+  this can't be read, and the page then starts as on a first visit.
+- A set or a made-up day panics if one of its ships is refused. Tests make every set day. A made-up
+  ship's size is proved to be allowed, and its name comes from a fixed list, which is tested.
+- A move's spot has to be in its lane.
 
 ## What's only tested
 
-- The sizes of the clearances, the exact times, the total of waiting, and that each lane is worked
-  from its own opening level. The totals are compared with a plain model, on generated plans.
-- That a move which fits is accepted, and lands where it was aimed.
-- That suggestions are found and worded rightly, and the hint about riding an empty drain.
-- The search for whole plans, which can miss the best one. Tests show that the five set days can be
-  passed, and twenty made-up ones.
-- Saving. A saved plan is only ids, and is built again through the rules when it's read.
-- All that the page draws and does: its figures, pictures and charts, dragging, touch, the keys,
-  Undo and the editor.
+- All that the page draws and does: its figures, words, pictures and charts, dragging, touch, the
+  keys, Undo and the editor. On eight full days, the lanes, the log and the totals are read back and
+  compared with a plain model of a lock keeper.
+- Where the water, gates and ships are while the day plays, the free room in a chamber, and which
+  reason a refused move or ship is given.
+- Which suggestions follow the first, and that a ride in an empty drain is found when there is one.
+- How good the search's plans are, since it can miss the best one. Tests show that the five set days
+  can be passed, and twenty made-up ones.
+- Saving, as JSON in the browser. A plan is kept as just its ships' ids, and is built again from
+  them after each change. That it comes back the same is tested on generated plans.
 
 ## Stet's parts
 
