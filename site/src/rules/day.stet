@@ -45,9 +45,20 @@ pub proof fn every_ship_fits_a_lane(day: Day) {
 
 pub type Unwelcome = day_is_full | bad_name | name_taken | too_short | too_long | too_wide
 
+spec fn can_take(ships: [Ship], ship: Ship) -> Bool {
+  ships.size < 20
+    and has_allowed_size(ship)
+    and has_short_name(ship)
+    and ships.all(it => not is_same_name(it.name, ship.name))
+}
+
 // The ship is given a new id.
 pub fn Day.add(edit self, take ship: Ship) {
   claim if fails { identical(self, old self) } else { passage.fits_alone(ship, :wide) }
+  claim succeeds == can_take(old @ships, ship)
+  claim if succeeds {
+    @ships == old @ships + [Ship { ..ship, id: @ships[@ships.size - 1].id }]
+  }
 
   @admit(Ship { ..ship, id: (@ships.last()?.id else 0) + 1 })
 }
@@ -55,11 +66,7 @@ pub fn Day.add(edit self, take ship: Ship) {
 // The ship keeps its id, which a saved plan may know it by.
 pub fn Day.admit(edit self, take ship: Ship) {
   require @ships.size == 0 or @ships[@ships.size - 1].id < ship.id
-  claim succeeds
-    == (old @ships.size < 20
-      and has_allowed_size(ship)
-      and has_short_name(ship)
-      and (old @ships).all(it => not is_same_name(it.name, ship.name)))
+  claim succeeds == can_take(old @ships, ship)
   claim if fails { identical(self, old self) } else { @ships == old @ships + [ship] }
   claim @opening == old @opening and @budget == old @budget
 
