@@ -23,7 +23,8 @@ OwnDesk is json.Json
 
 // Opens a day of one's own that has just this plan's ships, and limits of 0.
 pub fn open_plan(plan: Plan, opening: Opening) -> BrowserTab {
-  ships = (plan.passages(:narrow) + plan.passages(:wide)).flat_map(it => it.ships).sorted_by(it => it.id)
+  ships =
+    (plan.passages(:narrow) + plan.passages(:wide)).flat_map(it => it.ships).sorted_by(it => it.id)
   own_day = SavedDay { ships, opening, budget: Cost { water: 0, waiting: 0 } }
   open_own_day(json.encode(OwnDesk { plans: OwnPlan { own_day: Sketch(plan) }, own_day }))
 }
