@@ -76,3 +76,12 @@ test "a made-up day starts with no plan, and Undo brings the old day back" {
   tab.click("Undo")
   expect ships_in(tab, "wide") == ["Owl"] and arrivals(tab).is_empty()
 }
+
+test "a stray press on Make up a day doesn't lose the ships that were entered" {
+  tab = open_editor()
+  add_ship(tab, "Owl")
+  tab.click("Done")
+  tab.click("Make up a day")
+  tab.reload()
+  expect arrivals(tab) == ["Owl"]
+}
