@@ -1,3 +1,4 @@
+import widgets/dialog
 import widgets/shortcuts
 import widgets/tabs
 import widgets/toasts
@@ -15,6 +16,12 @@ import ./replay/timeline { Timeline }
 import ./review/best_plans { BestPlans }
 import ./review/ship_log { ShipLog }
 import ./rules/canal { Lane }
+
+// Undo doesn't outlast a reload, so a day of one's own is only replaced if it's blank, or by
+// consent.
+claim before desk.replace_own_day(_) {
+  desk.is_own_day_blank returned true or dialog.confirm returned true
+}
 
 view Page() {
   var listener = shortcuts.Listener()

@@ -68,6 +68,8 @@ pub fn change_own_day(take next: Day) {
   if next != @day { save_own_day(next, Sketch(@plan).plan_for(next.ships)) }
 }
 
+pub fn is_own_day_blank() -> Bool { day_for(:own_day) == Lesson.own_day.day() }
+
 pub fn replace_own_day(next: Day) { save_own_day(next, Plan()) }
 
 fn save_own_day(next: Day, its_plan: Plan) {
