@@ -49,6 +49,7 @@ view Page() {
       </tabs.Panel>
     </main>
     <CarriedShip/>
+    <dialog.ConfirmDialog/>
     <toasts.ToastList/>
     <tooltips.Tooltips/>
   </div>

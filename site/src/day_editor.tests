@@ -72,6 +72,7 @@ test "a made-up day starts with no plan, and Undo brings the old day back" {
   tab.click("Done")
   put(tab, "Owl", "last in the wide lane")
   tab.click("Make up a day")
+  tab.click("Replace it")
   expect arrivals(tab).size == 10
   tab.click("Undo")
   expect ships_in(tab, "wide") == ["Owl"] and arrivals(tab).is_empty()
@@ -82,6 +83,7 @@ test "a stray press on Make up a day doesn't lose the ships that were entered" {
   add_ship(tab, "Owl")
   tab.click("Done")
   tab.click("Make up a day")
+  if each(false, true) { tab.click("Keep it") }
   tab.reload()
   expect arrivals(tab) == ["Owl"]
 }

@@ -5,7 +5,7 @@ import ./desk
 
 pub type Shortcut = undo | redo | let_go
 
-pub const commands: List<Command<Shortcut>> = [
+pub live commands: List<Command<Shortcut>> = [
   Command { id: :undo, label: "Undo", keys: "mod+z" },
   Command { id: :redo, label: "Redo", keys: "mod+shift+z" },
   Command { id: :let_go, label: "Let go of a ship", keys: "escape" },
