@@ -87,3 +87,12 @@ test "a saved ship that's too short, too large or named twice goes, with its pas
   expect ships_in(tab, "narrow") == ["Owl"] and totals(tab)[0] == "120 of 320 ML"
   expect ships_in(tab, "wide").is_empty() and arrivals(tab).is_empty()
 }
+
+// The same day of one's own, and a plan for Giants.
+const saved_days = saved_own_day.replace(`"plans":{`, `"plans":{"giants":{"narrow":[[3]]},`)
+
+test "one saved ship that can't be read doesn't cost another day its plan" {
+  tab = open_own_day(saved_days.replace("tanker", "tug"))
+  tab.click("Giants")
+  expect ships_in(tab, "narrow") == ["Fennel"]
+}
