@@ -1,4 +1,4 @@
-import test_tabs { css, open_blank_tab, open_tab }
+import test_tabs { BrowserTab, css, open_blank_tab, open_tab }
 import ./steps {
   arrivals, finish_first_day, open_own_day, put, ship, ships_in, totals, two_going_up,
 }
@@ -95,4 +95,38 @@ test "one saved ship that can't be read doesn't cost another day its plan" {
   tab = open_own_day(saved_days.replace("tanker", "tug"))
   tab.click("Giants")
   expect ships_in(tab, "narrow") == ["Fennel"]
+}
+
+// Each value in `saved_days`, and the planned ships that can't do without it.
+const saved_values: List<(Text, List<Text>)> = [
+  (":[[3]]", ["Fennel"]), (":[[1]]", ["Owl", "Whale"]), (":[[2]]", ["Owl", "Whale"]),
+  (`"id":1`, ["Owl"]), (`:"Owl"`, ["Owl"]), (`:"bulk"`, ["Owl"]), (":50", ["Owl"]),
+  (":9", ["Owl"]), (`"from":"lake"`, ["Owl"]), (":0", ["Owl"]),
+  (":2", ["Whale"]), (`:"Whale"`, ["Whale"]), (`:"tanker"`, ["Whale"]), (":380", ["Whale"]),
+  (":46", ["Whale"]), (`"from":"sea"`, ["Whale"]), (":1439", ["Whale"]),
+  (`"narrow":"sea"`, []), (`"wide":"lake"`, []), (":320", []), (":15", []),
+]
+
+fn with_damage(member: Str, damage: Str) -> Text {
+  saved_days.replace(member, "{member.cut(':').0}:{damage}")
+}
+
+fn planned_ships(tab: BrowserTab) -> List<Text> {
+  tab.click("Giants")
+  giants = ships_in(tab, "narrow")
+  tab.click("Your own day")
+  giants + ships_in(tab, "narrow") + ships_in(tab, "wide")
+}
+
+test "damage to any saved value costs just what needs it, through a save and a reload" {
+  (member, lost) = saved_values[each(0..saved_values.size)]
+  tab = open_own_day(with_damage(member, each("true", "1.5")))
+  planned: List<Text> = ["Fennel", "Owl", "Whale"]
+  kept = planned.filter(name => not lost.has(name))
+  expect planned_ships(tab) == kept
+
+  tab.click("Drought")
+  put(tab, "Finch", "last in the wide lane")
+  tab.reload()
+  expect planned_ships(tab) == kept
 }
