@@ -96,7 +96,9 @@ And of plans, advice and days:
 ## What's checked as it runs
 
 - A day has at most 20 ships, with rising ids, and limits from 0 to 99,999. Saved text that breaks
-  this can't be read, and the page then starts as on a first visit.
+  this, or has any other bad value, is read a part at a time, and loses just that plan, ship, limit
+  or opening level. Text that isn't JSON gives a first visit. At the next save, the old text is
+  copied to the browser's key "desk.replaced", or to "desk.unread" if it wasn't JSON.
 - A set or a made-up day panics if one of its ships is refused. Tests make every set day. A made-up
   ship's size is proved to be allowed, and its name comes from a fixed list, which is tested.
 - A move's spot has to be in its lane.

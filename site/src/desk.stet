@@ -5,6 +5,7 @@ import storage
 import extra/undo { History }
 import ./rules/day { Day }
 import ./rules/plan { Plan }
+import ./rules/salvage
 import ./rules/saved_day { SavedDay }
 import ./rules/schedule { Schedule }
 import ./rules/season { Lesson }
@@ -14,7 +15,8 @@ import ./rules/sketch { Sketch }
 data Saved { plans: Map<Text, Sketch>, own_day: SavedDay? = none }
 Saved is Json
 
-live store = storage.slot("desk", first_visit(), on.outside_change: @history.clear())
+live store =
+  storage.slot("desk", first_visit(), from_text: read_saved, on.outside_change: @history.clear())
 
 // Each tab has its own day open.
 live opened = storage.slot<Text>("day", "last_rains", area: :tab)
@@ -35,6 +37,12 @@ fn first_visit() -> Saved {
   var plans = Map<Text, Sketch>()
   plans[Lesson.last_rains.name] = Sketch { narrow: [[0], [1]] }
   Saved { plans }
+}
+
+fn read_saved(text: Str) -> Saved? {
+  if json.try_decode<Saved>(text) is some(whole) { return whole }
+  parts = json.parse(text) catch _ { return none }
+  Saved { plans: salvage.plans(parts.at("plans")), own_day: salvage.own_day(parts.at("own_day")) }
 }
 
 fn day_for(chosen: Lesson) -> Day {

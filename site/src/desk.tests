@@ -2,6 +2,7 @@ import test_tabs { BrowserTab, css, open_blank_tab, open_tab }
 import ./steps {
   arrivals, finish_first_day, open_own_day, put, ship, ships_in, totals, two_going_up,
 }
+import ./rules/canal
 
 with test_tabs
 
@@ -111,22 +112,45 @@ fn with_damage(member: Str, damage: Str) -> Text {
   saved_days.replace(member, "{member.cut(':').0}:{damage}")
 }
 
+fn names_planned(saved: Saved?) -> List<Text> {
+  found = saved else return []
+  own = found.own_day?.restore() else Lesson.own_day.day()
+  var names = List<Text>()
+  for (name, its_day) in [("giants", Lesson.giants.day()), ("own_day", own)] {
+    its_plan = found.plans.get(name)?.plan_for(its_day.ships) else continue
+    for lane in canal.Lane.all {
+      names += its_plan.passages(lane).flat_map(it => it.ships.map(ship => ship.name))
+    }
+  }
+
+  names
+}
+
+test "damage to any saved value costs just what needs it, and the rest is saved whole" {
+  (member, lost) = saved_values[each(0..saved_values.size)]
+  saved = read_saved(with_damage(member, each("true", "1.5")))
+  planned: List<Text> = ["Fennel", "Owl", "Whale"]
+  expect names_planned(saved) == planned.filter(name => not lost.has(name))
+  expect json.try_decode<Saved>(json.encode(saved)) == saved
+}
+
 fn planned_ships(tab: BrowserTab) -> List<Text> {
   tab.click("Giants")
   giants = ships_in(tab, "narrow")
-  tab.click("Your own day")
+  tab.click(css("[role=tab]", text: "Your own day"))
   giants + ships_in(tab, "narrow") + ships_in(tab, "wide")
 }
 
-test "damage to any saved value costs just what needs it, through a save and a reload" {
-  (member, lost) = saved_values[each(0..saved_values.size)]
-  tab = open_own_day(with_damage(member, each("true", "1.5")))
-  planned: List<Text> = ["Fennel", "Owl", "Whale"]
-  kept = planned.filter(name => not lost.has(name))
-  expect planned_ships(tab) == kept
-
-  tab.click("Drought")
-  put(tab, "Finch", "last in the wide lane")
+test "what can be read of another tab's damaged save is kept, and so is a copy of its text" {
+  tab = two_going_up()
+  tab.click("Clear")
+  tab.store(:local, "desk", with_damage(":380", "1000"))
+  expect tab.is_disabled("Undo")
+  expect planned_ships(tab) == ["Fennel", "Owl"]
+  tab.store(:local, "desk", with_damage(":50", "0"))
+  expect planned_ships(tab) == ["Fennel", "Whale"]
+  tab.click("Clear")
   tab.reload()
-  expect planned_ships(tab) == kept
+  expect planned_ships(tab) == ["Fennel"] and arrivals(tab) == ["Whale"]
+  expect tab.stored(:local, "desk.replaced") == with_damage(":50", "0")
 }

@@ -1,5 +1,6 @@
 // The lock and the ships that use it. Lengths are in meters, times in minutes after midnight, and
 // water in megaliters (ML), each of which is a thousand cubic meters.
+import json { Json }
 
 // How far the lake stands above the sea.
 pub const lift = 10
@@ -52,3 +53,4 @@ pub data Ship {
   from: Level,
   arrives: TimeOfDay,
 }
+Ship is Json

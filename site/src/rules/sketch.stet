@@ -1,8 +1,10 @@
 // A plan as it's saved, which is just its ships' ids.
+import json { Json }
 import ./canal { Lane, Ship }
 import ./plan { Plan, Spot, move_brings_no_stranger }
 
 pub data Sketch { narrow: List<List<Int>> = [], wide: List<List<Int>> = [] }
+Sketch is Json
 
 pub fn Sketch.new(plan: Plan) -> Sketch {
   Sketch { narrow: plan.ids(:narrow), wide: plan.ids(:wide) }

@@ -1,0 +1,47 @@
+// Reads what it can of saved text that can't be read whole, so that one bad value costs no others.
+import json { Node }
+import ./canal { Level, Ship }
+import ./day { Limit, max_ships }
+import ./saved_day { SavedDay }
+import ./schedule { Cost, Opening }
+import ./season { Lesson }
+import ./sketch { Sketch }
+
+pub fn plans(saved: Node) -> Map<Text, Sketch> {
+  var found = Map<Text, Sketch>()
+  for member in saved.as_object() else json.no_members {
+    found[member.name] = member.value.decode<Sketch>() catch _ { continue }
+  }
+
+  found
+}
+
+// A limit or an opening level that can't be read is the blank day's.
+pub fn own_day(saved: Node) -> SavedDay {
+  blank = Lesson.own_day.day()
+  (opening, budget) = (saved.at("opening"), saved.at("budget"))
+  SavedDay {
+    ships: ships(saved.at("ships")),
+    opening: Opening {
+      narrow: level(opening.at("narrow")) else blank.opening.narrow,
+      wide: level(opening.at("wide")) else blank.opening.wide,
+    },
+    budget: Cost {
+      water: limit(budget.at("water")) else blank.budget.water,
+      waiting: limit(budget.at("waiting")) else blank.budget.waiting,
+    },
+  }
+}
+
+fn ships(saved: Node) -> List<Ship> {
+  var found = List<Ship>()
+  for item in saved.as_list() else json.no_items {
+    ship = item.decode<Ship>() catch _ { continue }
+    if found.size < max_ships and found.all(it => it.id != ship.id) { found.push(ship) }
+  }
+
+  found.sorted_by(ship => ship.id)
+}
+
+fn level(saved: Node) -> Level? { Level.from_name(try saved.as_text()) }
+fn limit(saved: Node) -> Limit? { Limit.of(try saved.as_int()) }
