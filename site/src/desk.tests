@@ -1,4 +1,4 @@
-import test_tabs { BrowserTab, css, open_blank_tab, open_tab }
+import test_tabs { BrowserTab, css, open_blank_tab, open_tab, role }
 import ./steps {
   arrivals, finish_first_day, open_own_day, put, ship, ships_in, totals, two_going_up,
 }
@@ -153,4 +153,10 @@ test "what can be read of another tab's damaged save is kept, and so is a copy o
   tab.reload()
   expect planned_ships(tab) == ["Fennel"] and arrivals(tab) == ["Whale"]
   expect tab.stored(:local, "desk.replaced") == with_damage(":50", "0")
+}
+
+test "a day isn't called complete without naming the saved ship that it left out" {
+  tab = open_own_day(with_damage(":380", "381"))
+  expect tab.texts(role(:alert))
+    == ["Left out of this day, for a size or a name that it can't have: Whale."]
 }
