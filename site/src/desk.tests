@@ -160,3 +160,25 @@ test "a day isn't called complete without naming the saved ship that it left out
   expect tab.texts(role(:alert))
     == ["Left out of this day, for a size or a name that it can't have: Whale."]
 }
+
+test "the page speaks up just when something that was saved isn't showing" {
+  set_time_limit(120s)
+  tab = open_own_day(saved_days)
+  rule_breakers = [
+    (":50", "49"),
+    (":46", "47"),
+    (`:"Owl"`, `""`),
+    (`:"Whale"`, `"OWL"`),
+    (":2", "1"),
+  ]
+  damaged = saved_values.map(it => with_damage(it.0, "true"))
+    + rule_breakers.map(it => with_damage(it.0, it.1))
+    + ["[oops", "null"]
+  for text in damaged {
+    tab.store(:local, "desk", text)
+    tab.reload()
+    expect tab.count(role(:alert)) == 1
+    tab.store(:local, "desk", saved_days)
+    expect tab.count(role(:alert)) == 0
+  }
+}
