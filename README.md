@@ -46,7 +46,8 @@ The brief leaves these open, so they're choices:
   A plan that runs past the next midnight still counts against its own day.
 - A plan may go over its limits. The page says by how much.
 - Any day has up to 20 ships, each of 50 m or more and fitting a lane, with different names of 1 to
-  16 letters. A saved ship that breaks this, as after an edit by hand, is left out of its day.
+  16 letters. A saved ship that breaks this, as after an edit by hand, is left out of its day. The
+  page names it until the day is next changed, and it's then gone for good.
 - A "single move" takes one planned ship, or one whole passage, to another place in either lane.
   Sending a ship back to the arrivals isn't one, and nor is swapping two.
 
@@ -97,8 +98,9 @@ And of plans, advice and days:
 
 - A day has at most 20 ships, with rising ids, and limits from 0 to 99,999. Saved text that breaks
   this, or has any other bad value, is read a part at a time, and loses just that plan, ship, limit
-  or opening level. Text that isn't JSON gives a first visit. At the next save, the old text is
-  copied to the browser's key "desk.replaced", or to "desk.unread" if it wasn't JSON.
+  or opening level. Text that isn't JSON gives a first visit. The page warns of either. At the next
+  save, the old text is copied to the browser's key "desk.replaced", or "desk.unread" if it wasn't
+  JSON.
 - A set or a made-up day panics if one of its ships is refused. Tests make every set day. A made-up
   ship's size is proved to be allowed, and its name comes from a fixed list, which is tested.
 - A move's spot has to be in its lane.

@@ -10,7 +10,7 @@ import ./desk
 import ./keys
 import ./ledger/advice { Advice }
 import ./ledger/totals { Totals }
-import ./masthead { Briefing, Masthead }
+import ./masthead { Briefing, Losses, Masthead }
 import ./replay/lock_picture { LockPicture }
 import ./replay/timeline { Timeline }
 import ./review/best_plans { BestPlans }
@@ -34,6 +34,7 @@ view Page() {
     <main>
       <tabs.Panel id="days" class="day">
         <Briefing/>
+        <Losses/>
         <section class="replay" aria-label="The day at the lock">
           <div class="pictures" style.--dryness="{min(100, Int(desk.lesson) * 25)}%">
             for lane in Lane.all { <LockPicture lane={lane}/> }

@@ -12,8 +12,8 @@ import ./rules/season { Lesson }
 import ./rules/sketch { Sketch }
 
 // Each day's plan is kept under the day's name.
-data Saved { plans: Map<Text, Sketch>, own_day: SavedDay? = none }
-Saved is Json
+data Saved { plans: Map<Text, Sketch>, own_day: SavedDay? = none, is_salvaged: Bool = false }
+Saved is Json { skip is_salvaged }
 
 live store =
   storage.slot("desk", first_visit(), from_text: read_saved, on.outside_change: @history.clear())
@@ -29,6 +29,8 @@ pub live plan = plan_for(@lesson)
 pub live schedule = Schedule(@plan, @day.opening)
 pub live cost = @schedule.cost()
 pub live passed = Lesson.all.filter(it => day_for(it).judge(plan_for(it)) == :met)
+pub live is_damaged = @store.is_unreadable or @store.value.is_salvaged
+pub live left_out_of_own_day = @store.value.own_day?.left_out() else []
 pub live can_undo = @history.can_undo()
 pub live can_redo = @history.can_redo()
 
@@ -42,7 +44,11 @@ fn first_visit() -> Saved {
 fn read_saved(text: Str) -> Saved? {
   if json.try_decode<Saved>(text) is some(whole) { return whole }
   parts = json.parse(text) catch _ { return none }
-  Saved { plans: salvage.plans(parts.at("plans")), own_day: salvage.own_day(parts.at("own_day")) }
+  Saved {
+    plans: salvage.plans(parts.at("plans")),
+    own_day: salvage.own_day(parts.at("own_day")),
+    is_salvaged: true,
+  }
 }
 
 fn day_for(chosen: Lesson) -> Day {

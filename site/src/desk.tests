@@ -1,8 +1,8 @@
 import test_tabs { BrowserTab, css, open_blank_tab, open_tab, role }
+import ./rules/canal { Lane }
 import ./steps {
   arrivals, finish_first_day, open_own_day, put, ship, ships_in, totals, two_going_up,
 }
-import ./rules/canal
 
 with test_tabs
 
@@ -118,7 +118,7 @@ fn names_planned(saved: Saved?) -> List<Text> {
   var names = List<Text>()
   for (name, its_day) in [("giants", Lesson.giants.day()), ("own_day", own)] {
     its_plan = found.plans.get(name)?.plan_for(its_day.ships) else continue
-    for lane in canal.Lane.all {
+    for lane in Lane.all {
       names += its_plan.passages(lane).flat_map(it => it.ships.map(ship => ship.name))
     }
   }
@@ -131,7 +131,8 @@ test "damage to any saved value costs just what needs it, and the rest is saved 
   saved = read_saved(with_damage(member, each("true", "1.5")))
   planned: List<Text> = ["Fennel", "Owl", "Whale"]
   expect names_planned(saved) == planned.filter(name => not lost.has(name))
-  expect json.try_decode<Saved>(json.encode(saved)) == saved
+  expect json.try_decode<Saved>(json.encode(saved))
+    == saved.map(it => Saved { ..it, is_salvaged: false })
 }
 
 fn planned_ships(tab: BrowserTab) -> List<Text> {

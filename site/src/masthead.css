@@ -8,3 +8,4 @@ h1 em { color: var(--primary-text); font-weight: 400 }
 .briefing { margin: 6px 0 10px }
 .briefing p { margin: 0; font: italic 1.1rem / 1.3 var(--font-heading) }
 .tools { display: flex; flex-wrap: wrap; gap: 4px }
+.alert { margin: 0 0 10px }

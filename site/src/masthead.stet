@@ -8,6 +8,7 @@ import ./help { Help }
 import ./rules/made_up_day
 import ./rules/plan { Plan }
 import ./rules/season { Lesson }
+import ./words
 
 pub view Masthead() {
   <header class="masthead">
@@ -54,6 +55,22 @@ pub view Briefing() {
       if @shows_help { <Help on.close={@shows_help = false}/> }
     </div>
   </div>
+}
+
+// Owns up to anything that was saved and isn't showing.
+pub view Losses() {
+  if desk.is_damaged {
+    <p class="alert warning" role="alert">
+      "What this browser had saved couldn't all be read. Check your plans, and your own day's "
+      "ships and limits."
+    </p>
+  }
+  if desk.lesson == :own_day and not desk.left_out_of_own_day.is_empty() {
+    <p class="alert warning" role="alert">
+      "Left out of this day, for a size or a name that it can't have: "
+      "{words.names(desk.left_out_of_own_day)}."
+    </p>
+  }
 }
 
 view OwnDayButtons() {

@@ -29,4 +29,9 @@ pub fn SavedDay.restore(self) -> Day {
   restored
 }
 
+pub fn SavedDay.left_out(self) -> List<Ship> {
+  kept = @restore().ships
+  @ships.filter(ship => not kept.has(ship))
+}
+
 pub proof fn comes_back(day: Day) { claim SavedDay(day).restore() == day }
