@@ -56,3 +56,9 @@ test "a name is the same however it's cased, spaced or composed" {
 
   expect day.add(Ship { ..up(7), name: "Eider" }) succeeds
 }
+
+test "a second space doesn't make a new name" {
+  var day = day_with(0, 0)
+  day.add(Ship { ..up(7), name: "Sea Lark" })
+  expect day.add(Ship { ..up(7), name: "Sea  Lark" }) fails Unwelcome.name_taken
+}
