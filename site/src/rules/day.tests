@@ -62,3 +62,30 @@ test "a second space doesn't make a new name" {
   day.add(Ship { ..up(7), name: "Sea Lark" })
   expect day.add(Ship { ..up(7), name: "Sea  Lark" }) fails Unwelcome.name_taken
 }
+
+table Keystroke    | typed: Str | drawn: Str {
+  small_a          | "a"        | "a"
+  capital_a        | "A"        | "a"
+  space            | " "        | " "
+  no_break_space   | "\u{a0}"   | " "
+  zero_width_space | "\u{200b}" | ""
+  soft_hyphen      | "\u{ad}"   | ""
+}
+
+fn as_read(keys: [Keystroke]) -> Text { keys.map(it => it.drawn).join("").words().list().join(" ") }
+
+test "a ship is added just when a reader could tell it from the others" (
+  names: List<[Keystroke; 4]>,
+) {
+  var day = day_with(0, 0), seen = Set<Text>()
+  for keys in names {
+    ship = Ship { ..up(7), name: keys.map(it => it.typed).join("") }
+    if as_read(keys).is_empty() {
+      expect day.add(ship) fails Unwelcome.bad_name
+    } else if seen.add(as_read(keys)) {
+      expect day.add(ship) succeeds
+    } else {
+      expect day.add(ship) fails Unwelcome.name_taken
+    }
+  }
+}
