@@ -92,7 +92,9 @@ And of plans, advice and days:
 - They end at the values that the rules return. That the page gives them the open day and its plan,
   and draws their answers, is only tested.
 - They're about calls that return. They don't rule out a panic, such as an overflow.
-- Which names count as the same is left to Stet's `unicode.name_key`.
+- Which names count as the same is left to Stet's `unicode.name_key`. A name that's entered also
+  has to differ by more than its spacing or invisible characters, and finding those is only tested.
+  Letters that look alike, such as a Latin and a Greek A, count as different.
 
 ## What's checked as it runs
 

@@ -52,14 +52,32 @@ spec fn can_take(ships: [Ship], ship: Ship) -> Bool {
     and ships.all(it => not is_same_name(it.name, ship.name))
 }
 
-// The ship is given a new id.
-pub fn Day.add(edit self, take ship: Ship) {
+// A browser draws a run of spaces as one, and some characters not at all.
+fn as_drawn(name: Str) -> Text {
+  var visible = ""
+  for char in name.chars {
+    if not unicode.is_default_ignorable(char) { visible.push_char(char) }
+  }
+
+  unicode.words(visible).join(" ")
+}
+
+fn has_lookalike(ships: [Ship], name: Str) -> Bool {
+  ships.any(it => is_same_name(as_drawn(it.name), as_drawn(name)))
+}
+
+// The ship is given a new id. `admit` doesn't ask how a name looks, since a day that was saved with
+// two that look alike would lose one.
+pub fn Day.add(edit self, ship: Ship) {
   claim if fails { identical(self, old self) } else { passage.fits_alone(ship, :wide) }
-  claim succeeds == can_take(old @ships, ship)
+  spec is_distinct = not as_drawn(ship.name).is_empty() and not has_lookalike(old @ships, ship.name)
+  claim succeeds == (can_take(old @ships, ship) and is_distinct)
   claim if succeeds {
     @ships == old @ships + [Ship { ..ship, id: @ships[@ships.size - 1].id }]
   }
 
+  if as_drawn(ship.name).is_empty() { fail Unwelcome.bad_name }
+  if has_lookalike(@ships, ship.name) { fail Unwelcome.name_taken }
   @admit(Ship { ..ship, id: (@ships.last()?.id else 0) + 1 })
 }
 

@@ -19,3 +19,9 @@ test "a saved ship that a day can't have is left out, and the rest keep their id
 
   expect saved.restore().ships == [small, large]
 }
+
+test "a day that was saved with names that look alike keeps both ships" {
+  ships: List<Ship> = [Ship { ..up(1), name: "Sea Lark" }, Ship { ..up(2), name: "Sea  Lark" }]
+  opening = Opening { narrow: :sea, wide: :lake }
+  expect SavedDay { ships, opening, budget: Cost { water: 1, waiting: 2 } }.restore().ships == ships
+}
