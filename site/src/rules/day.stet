@@ -69,6 +69,7 @@ fn has_lookalike(ships: [Ship], name: Str) -> Bool {
 // The ship is given a new id. `admit` doesn't ask how a name looks, since a day that was saved with
 // two that look alike would lose one.
 pub fn Day.add(edit self, ship: Ship) {
+  claim never panics
   claim if fails { identical(self, old self) } else { passage.fits_alone(ship, :wide) }
   spec is_distinct = not as_drawn(ship.name).is_empty() and not has_lookalike(old @ships, ship.name)
   claim succeeds == (can_take(old @ships, ship) and is_distinct)
