@@ -83,7 +83,8 @@ And of plans, advice and days:
 - A day is passed just when it has ships, all are planned, and both totals are within their limits.
   If it isn't, the reason and its amount are true.
 - Every day's ships are 50 m or more, fit a lane and are differently named, whether it's set, made
-  up, entered or saved. A ship that keeps to the rules is never refused by a day that has room.
+  up, entered or saved. A ship that keeps to the rules is never refused by a day that has room and
+  an id left for it, and adding one never panics.
 - A plan that's read back holds only its day's own ships. A day comes back whole from its saved
   record.
 
@@ -91,7 +92,7 @@ And of plans, advice and days:
 
 - They end at the values that the rules return. That the page gives them the open day and its plan,
   and draws their answers, is only tested.
-- They're about calls that return. They don't rule out a panic, such as an overflow.
+- Most are about calls that return. They don't rule out a panic, such as an overflow.
 - Which names count as the same is left to Stet's `unicode.name_key`. A name that's entered also
   has to differ by more than its spacing or invisible characters, and finding those is only tested.
   Letters that look alike, such as a Latin and a Greek A, count as different.

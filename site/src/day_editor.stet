@@ -149,6 +149,7 @@ view NewShip() {
 fn explain(reason: Unwelcome) -> Text {
   match reason {
     :day_is_full => "A day has room for {day.max_ships} ships."
+    :no_id_left => "Remove the ship that was added last, and then enter it again."
     :bad_name => "Give the ship a name of 1 to {day.max_name_length} letters."
     :name_taken => "Another ship has that name."
     :too_short => "The lock takes no ship under {day.min_length} m."

@@ -43,7 +43,14 @@ pub proof fn every_ship_fits_a_lane(day: Day) {
   claim every ship in day.ships { passage.may_share(:wide, [ship]) }
 }
 
-pub type Unwelcome = day_is_full | bad_name | name_taken | too_short | too_long | too_wide
+pub type Unwelcome =
+  | day_is_full
+  | no_id_left
+  | bad_name
+  | name_taken
+  | too_short
+  | too_long
+  | too_wide
 
 spec fn can_take(ships: [Ship], ship: Ship) -> Bool {
   ships.size < 20
@@ -72,14 +79,16 @@ pub fn Day.add(edit self, ship: Ship) {
   claim never panics
   claim if fails { identical(self, old self) } else { passage.fits_alone(ship, :wide) }
   spec is_distinct = not as_drawn(ship.name).is_empty() and not has_lookalike(old @ships, ship.name)
-  claim succeeds == (can_take(old @ships, ship) and is_distinct)
+  spec has_id = (old @ships).last()?.id != Int.max_value()
+  claim succeeds == (can_take(old @ships, ship) and is_distinct and has_id)
   claim if succeeds {
     @ships == old @ships + [Ship { ..ship, id: @ships[@ships.size - 1].id }]
   }
 
   if as_drawn(ship.name).is_empty() { fail Unwelcome.bad_name }
   if has_lookalike(@ships, ship.name) { fail Unwelcome.name_taken }
-  @admit(Ship { ..ship, id: (@ships.last()?.id else 0) + 1 })
+  id = (@ships.last()?.id else 0).checked_add(1) else fail Unwelcome.no_id_left
+  @admit(Ship { ..ship, id })
 }
 
 // The ship keeps its id, which a saved plan may know it by.

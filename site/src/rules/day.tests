@@ -92,7 +92,7 @@ test "a ship is added just when a reader could tell it from the others" (
 
 test "a ship is refused with a reason if the last one has the highest id" {
   var day = Day { ..day_with(0, 0), ships: [Ship { ..up(1), id: Int.max_value() }] }
-  expect day.add(up(7)) fails _
+  expect day.add(up(7)) fails Unwelcome.no_id_left
   day.remove(Int.max_value())
   expect day.add(up(7)) succeeds
 }
