@@ -87,3 +87,11 @@ test "a stray press on Make up a day doesn't lose the ships that were entered" {
   tab.reload()
   expect arrivals(tab) == ["Owl"]
 }
+
+test "a ship that's been typed isn't lost if Done is pressed before Add ship" {
+  tab = open_editor()
+  tab.type("Name", "Owl")
+  tab.click("Done")
+  tab.click("Ships and limits")
+  expect tab.value("Name") == "Owl"
+}
