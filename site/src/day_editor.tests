@@ -95,3 +95,26 @@ test "a ship that's been typed isn't lost if Done is pressed before Add ship" {
   tab.click("Ships and limits")
   expect tab.value("Name") == "Owl"
 }
+
+test "every field of the editor keeps its entry, however the editor is closed" {
+  entries = [
+    ("Name", "Owl"),
+    ("Kind", "Tanker"),
+    ("Going", "Down to the sea"),
+    ("Length (m)", "222"),
+    ("Beam (m)", "33"),
+    ("Arrives at", "11:11"),
+    ("Narrow lane opens at", "lake level"),
+    ("Wide lane opens at", "sea level"),
+    ("Water allowance (ML)", "7"),
+    ("Waiting limit (min)", "8"),
+  ]
+  tab = open_editor()
+  expect tab.count(css("dialog :is(input, select)")) == entries.size
+  for (field, entry) in entries { tab.type(field, entry) }
+  entered = entries.map(it => tab.value(it.0))
+
+  if each(true, false) { tab.click("Done") } else { tab.press("escape") }
+  for button in ["Giants", "Your own day", "Ships and limits"] { tab.click(button) }
+  expect entries.map(it => tab.value(it.0)) == entered
+}
