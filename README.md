@@ -22,7 +22,8 @@ tried in Chromium.
   charts them beside yours.
 - **Play** runs the day in the two pictures, and the chart of levels under them sets the time.
 - There are five set days. On **Your own day**, enter ships and limits, or have a day made up.
-  The page asks before a made-up day replaces one that isn't blank.
+  The page asks before a made-up day replaces one that isn't blank. A ship that's typed but not
+  added stays in the form until the page is reloaded.
 
 Plans are saved in the browser. Undo goes back as far as the last reload, change of day, or change
 from another tab.

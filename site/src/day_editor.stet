@@ -89,13 +89,15 @@ view Settings() {
   </div>
 }
 
+// The ship that's being entered is kept outside its view, so that it outlasts the dialog.
+var name = ""
+var kind = Kind.container
+var from = Level.sea
+var length: Meters? = 150
+var beam: Meters? = 24
+var time = "06:00"
+
 view NewShip() {
-  var name = ""
-  var kind = Kind.container
-  var from = Level.sea
-  var length: Meters? = 150
-  var beam: Meters? = 24
-  var time = "06:00"
   var problem: Text? = none
 
   fn add() {
