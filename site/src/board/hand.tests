@@ -70,3 +70,10 @@ test "a ship is placed and sent back by the keys alone, and keeps the focus" {
   tab.press_in("Send Calypso back", "enter")
   expect arrivals(tab)[0] == "Calypso" and tab.is_focused(css("#ship-2"))
 }
+
+test "Escape takes the focus back to the ship that was in hand" {
+  tab = two_going_up()
+  tab.press_in(css("#ship-4"), "enter")
+  tab.press("escape")
+  expect tab.is_focused(css("#ship-4"))
+}
