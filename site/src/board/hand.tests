@@ -77,3 +77,25 @@ test "Escape takes the focus back to the ship that was in hand" {
   tab.press("escape")
   expect tab.is_focused(css("#ship-4"))
 }
+
+test "whichever key lets go of a ship, and wherever, the focus goes to that ship" {
+  set_time_limit(120s)
+  tab = two_going_up()
+  osprey = css("#ship-1")
+  tab.press_in(css("#ship-4"), "enter")
+  tab.press_in("Put Wren last in the wide lane", "enter")
+  tab.press_in("Clear", "enter")
+  tab.press("ctrl+z")
+
+  tab.press_in(osprey, "enter")
+  place = each("Put Osprey last in the wide lane", "Send Osprey back")
+  tab.press_in(place, each("enter", "escape", "ctrl+z", "ctrl+shift+z"))
+  expect tab.count(css(".spot")) == 0 and tab.is_focused(osprey)
+}
+
+test "letting go of a ship leaves the focus alone if it has moved on" {
+  tab = two_going_up()
+  tab.press_in(css("#ship-4"), "enter")
+  tab.press_in("Play", "escape")
+  expect tab.count(css(".spot")) == 0 and tab.is_focused("Play")
+}
