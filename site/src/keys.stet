@@ -1,6 +1,7 @@
 // The keyboard's shortcuts.
 import widgets/shortcuts { Command }
 import ./board/hand
+import ./board/spots
 import ./desk
 
 pub type Shortcut = undo | redo | let_go
@@ -12,6 +13,7 @@ pub live commands: List<Command<Shortcut>> = [
 ]
 
 pub fn run(shortcut: Shortcut) {
+  spots.return_focus_to_ship()
   match shortcut {
     :undo => desk.step_back()
     :redo => desk.step_forward()

@@ -1,4 +1,5 @@
 // The places where the ship in hand could go. Each says what it would cost, or why it's refused.
+import page
 import ../desk
 import ../rules/canal { Ship }
 import ../rules/plan { Spot }
@@ -49,4 +50,11 @@ pub fn is_by_key(click: PointerEvent) -> Bool { click.click_count == 0 }
 // A spot's button goes once the ship is put down, which would leave the keyboard nowhere.
 pub fn keep_focus_on(ship: Ship, click: PointerEvent) {
   if is_by_key(click) and hand.held is none { Window.focus("ship-{ship.id}") }
+}
+
+// A shortcut lets go of the ship or changes the plan, and either takes the spots away.
+pub fn return_focus_to_ship() {
+  if hand.held is some(ship) and page.exists(":is(.spot, .send-back):focus") {
+    Window.focus("ship-{ship.id}")
+  }
 }
