@@ -1,5 +1,5 @@
 import test_tabs { BrowserTab, css, open_tab, wait }
-import ../steps { arrivals, put, ship, ships_in, two_going_up }
+import ../steps { arrivals, finish_first_day, put, ship, ships_in, two_going_up }
 
 with test_tabs
 
@@ -85,4 +85,25 @@ test "the page scrolls while a ship is held at its edge" {
   tab.point_at(lane, 40.0, 795.0 - top)
   wait(500ms)
   expect tab.bounding_box(lane).y < top - 50.0
+}
+
+// The page is scrolled so that the totals, which stay at the top, cover some of the narrow lane.
+fn scrolled_under_totals(width: Int) -> BrowserTab {
+  tab = two_going_up()
+  finish_first_day(tab)
+  tab.resize(width, 700)
+  tab.scroll_by(css("#water"), 0.0, -5000.0)
+  tab.scroll_by(css("#water"), 0.0, tab.bounding_box(css("#lane-narrow")).y + 100.0)
+  expect tab.bounding_box(css(".totals")).overlaps(tab.bounding_box(css("#lane-narrow")))
+  tab
+}
+
+test "a ship that's dropped on a phone's totals stays where it was" {
+  tab = scrolled_under_totals(390)
+  carry(tab, "Osprey", "#water p")
+  hidden = tab.bounding_box(css("#spot-narrow-1-0"))
+  expect 0.0 < hidden.y and hidden.y + hidden.height < tab.bounding_box(css(".totals")).height
+  tab.point_at(css(".totals"), 100.0, hidden.y + 10.0)
+  tab.pointer_up()
+  expect ships_in(tab, "narrow") == ["Marigold", "Calypso", "Osprey", "Wren", "Juniper"]
 }
