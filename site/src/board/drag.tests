@@ -107,3 +107,17 @@ test "a ship that's dropped on a phone's totals stays where it was" {
   tab.pointer_up()
   expect ships_in(tab, "narrow") == ["Marigold", "Calypso", "Osprey", "Wren", "Juniper"]
 }
+
+test "in any small window, a drag aims at a lane just where that can be seen" {
+  set_time_limit(120s)
+  tab = scrolled_under_totals(each(390, 820, 1100))
+  carry(tab, "Wren", "#ship-1")
+  (totals, lane) = (tab.bounding_box(css(".totals")), tab.bounding_box(css("#lane-narrow")))
+  own_passage = tab.bounding_box(css(".home"))
+
+  // Any higher, and the page would scroll.
+  for y in 70..own_passage.y.to_int_clamped(0, 700) by 25 {
+    tab.point_at(css("#lane-narrow"), 100.0, F64(y) - lane.y)
+    expect tab.count(css(".aimed")) == Int(F64(y) > totals.y + totals.height)
+  }
+}
