@@ -56,7 +56,10 @@ fn finish() {
 
 // Anywhere in a lane will do, and means the spot that's nearest.
 fn aim_at(pointer: Point) -> Aim {
+  // In a small window, these two cover parts of the lanes.
+  if is_over("totals", pointer) { return :nowhere }
   if is_over("arrivals", pointer) { return :arrivals }
+
   lane = Lane.all.first_where(it => is_over("lane-{it.name}", pointer)) else return :nowhere
   near = desk.plan.spots(lane).filter_map(spot => (spot, try rise_to(spots.id_of(spot), pointer)))
   (nearest, _) = near.min_by(it => it.1) else return :nowhere

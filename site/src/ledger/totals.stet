@@ -9,7 +9,7 @@ pub view Totals() {
   live wasted = desk.schedule.wasted_water()
   live verdict = desk.day.judge(desk.plan)
 
-  <section class="totals" aria-label="Totals">
+  <section id="totals" class="totals" aria-label="Totals">
     <div id="water" class="total" class.over={desk.cost.water > @budget.water}>
       <h2>"Lake water"</h2>
       <p><b>{desk.cost.water.with_commas()}</b>" of {words.water(@budget.water)}"</p>
