@@ -121,3 +121,18 @@ test "in any small window, a drag aims at a lane just where that can be seen" {
     expect tab.count(css(".aimed")) == Int(F64(y) > totals.y + totals.height)
   }
 }
+
+fn click_at(tab: BrowserTab, target: Str, x: F64, y: F64) {
+  tab.point_at(css(target), x, y)
+  tab.pointer_down()
+  tab.pointer_up()
+}
+
+test "a click on a passage's handle, and then on an empty lane's box, moves it there" {
+  tab = two_going_up()
+  tab.click("Move the passage of Marigold")
+  (lane, box) =
+    (tab.bounding_box(css("#lane-wide")), tab.bounding_box(css("#lane-wide .last-spot")))
+  click_at(tab, "#lane-wide", 80.0, box.y - lane.y + 30.0)
+  expect ships_in(tab, "wide") == ["Marigold"]
+}
