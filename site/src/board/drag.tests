@@ -136,3 +136,17 @@ test "a click on a passage's handle, and then on an empty lane's box, moves it t
   click_at(tab, "#lane-wide", 80.0, box.y - lane.y + 30.0)
   expect ships_in(tab, "wide") == ["Marigold"]
 }
+
+test "a lifted passage goes to a lane from a click anywhere down its list" {
+  set_time_limit(120s)
+  tab = two_going_up()
+  if each(false, true) { put(tab, "Atlas", "last in the wide lane") }
+  (lane, list) =
+    (tab.bounding_box(css("#lane-wide")), tab.bounding_box(css("#lane-wide .sortable")))
+  for y in 5..list.height.to_int_clamped(0, 800) by 35 {
+    tab.click("Move the passage of Marigold")
+    click_at(tab, "#lane-wide", 80.0, list.y - lane.y + F64(y))
+    expect ships_in(tab, "wide").has("Marigold")
+    tab.click("Undo")
+  }
+}
