@@ -1,6 +1,6 @@
 .lane { --chamber-height: calc(50px + 2rem); --last-spot-height: 64px; min-width: 0 }
 
-/* The list runs on under the last spot, so that a whole passage can be dropped there too. */
+/* The list runs on under the last spot, so that a whole passage can be dropped or clicked there. */
 .lane :global(.sortable) { gap: 0; min-height: 0; padding: 0 0 calc(var(--last-spot-height) + 26px) }
 .lane :global(.sortable-row) { position: relative; display: block; padding: 0; border: 0; background: none; box-shadow: none }
 .lane :global(.sortable-handle) {
@@ -28,6 +28,7 @@
   border: 1px dashed var(--input);
   border-radius: var(--radius);
   color: var(--muted-foreground);
+  pointer-events: none;
 }
 
 .lockage { display: flex; align-items: center; gap: 7px; height: 30px; margin: 0; padding: 0 9px }

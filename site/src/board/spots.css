@@ -14,6 +14,7 @@
   font-size: 0.75rem;
   font-weight: 600;
   line-height: 1;
+  pointer-events: auto;
 }
 .refused { --tone: var(--muted-foreground); color: var(--tone); font-weight: 400; cursor: not-allowed }
 .spot:is(:hover, :focus-visible, .aimed) { border-style: solid; background: var(--tone); color: var(--primary-foreground) }
