@@ -1,5 +1,7 @@
 import test_tabs { css }
-import ../steps { put, two_going_up }
+import ../rules/helpers { plan_of, up }
+import ../rules/schedule { Opening }
+import ../steps { open_plan, put, two_going_up }
 
 with test_tabs
 
@@ -15,4 +17,15 @@ test "a ship is drawn to its chamber's scale" {
   put(tab, "Calypso", "last in the wide lane")
   expect tab.attribute(css("#ship-0"), "style") == "width: 80%;"
   expect tab.attribute(css("#ship-2"), "style") == "width: 55%;"
+}
+
+const both_low = Opening { narrow: :sea, wide: :sea }
+
+test "a short ship's wait of 120 minutes isn't cut down to 12" {
+  tab = open_plan(
+    plan_of([], wide: [[up(1, length: 60, arrives: 0), up(2, arrives: 120)]]),
+    both_low,
+  )
+  expect tab.texts(css("#ship-1 small")) == ["waits 120 min"]
+  expect not tab.overflows_horizontally(css("#ship-1 small"))
 }
