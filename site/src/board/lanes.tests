@@ -1,4 +1,5 @@
 import test_tabs { css }
+import ../rules/canal { Meters }
 import ../rules/helpers { plan_of, up }
 import ../rules/schedule { Opening }
 import ../steps { open_plan, put, two_going_up }
@@ -28,4 +29,16 @@ test "a short ship's wait of 120 minutes isn't cut down to 12" {
   )
   expect tab.texts(css("#ship-1 small")) == ["waits 120 min"]
   expect not tab.overflows_horizontally(css("#ship-1 small"))
+}
+
+test "no figure in a lane is cut off, whatever the ship, the wait or the window" {
+  set_time_limit(120s)
+  lengths: List<Meters> = [50, 60, 75, 90, 110]
+  ships = List.filled_by(5, id => up(id, length: lengths[id], arrives: 0))
+  late = up(5, arrives: each(5, 120, 1439))
+  tab = open_plan(plan_of([], wide: [[late], ships[..3], ships[3..]]), both_low)
+  for width in [360, 720, 1160, 1280] {
+    tab.resize(width, 800)
+    expect not tab.overflows_horizontally(css(".lane :is(small, .lockage)"))
+  }
 }
