@@ -67,12 +67,23 @@
 .chamber::before { content: "" }
 .from-sea .chamber { flex-direction: row-reverse }
 
-.aboard { display: block; flex: none; padding: 0 0 4px; font-size: 0.75rem; line-height: 1.25; text-align: center }
+.aboard { container-type: inline-size; display: block; flex: none; padding: 0 0 4px; font-size: 0.75rem; line-height: 1.25; text-align: center }
 .picture { display: flex; align-items: end; height: 48px }
 /* A length that doesn't fit wraps out of sight, since half of a number would mislead. */
 .name { display: flex; flex-wrap: wrap; justify-content: center; gap: 0 0.3em; height: 1.25em; overflow: hidden }
-.name strong, .aboard small { display: block; overflow: hidden; text-overflow: ellipsis; white-space: nowrap }
-.aboard small { color: inherit; font-size: 0.7rem }
+.name strong { display: block; overflow: hidden; text-overflow: ellipsis; white-space: nowrap }
+/* A wait's figure always shows whole. The word before it wraps out of sight, and then it shrinks. */
+.aboard small {
+  display: flex;
+  flex-wrap: wrap;
+  place-content: end center;
+  gap: 0 0.3em;
+  height: 1lh;
+  overflow: hidden;
+  color: inherit;
+  font-size: min(0.7rem, 20cqw);
+  white-space: nowrap;
+}
 
 .room {
   display: grid;

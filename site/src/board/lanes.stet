@@ -115,7 +115,8 @@ view Chamber(passage: Passage, starts: Int) {
           if starts == ship.arrives {
             "no wait"
           } else {
-            "waits {words.minutes(starts - ship.arrives)}"
+            "waits "
+            <span>{words.minutes(starts - ship.arrives)}</span>
           }
         </small>
       </ShipButton>
