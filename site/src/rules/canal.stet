@@ -53,4 +53,5 @@ pub data Ship {
   from: Level,
   arrives: TimeOfDay,
 }
+
 Ship is Json

@@ -22,10 +22,12 @@ pub type Day { pub readonly ships: List<Ship>, pub opening: Opening, pub budget:
   claim are_welcome(@ships)
 
 pub spec fn are_welcome(ships: [Ship]) -> Bool {
-  every ship in ships {
-    has_allowed_size(ship) and has_short_name(ship) and every other in ships {
-      other.id == ship.id or not is_same_name(other.name, ship.name)
-    }
+  every ship in ships { is_welcome(ship, ships) }
+}
+
+pub spec fn is_welcome(ship: Ship, among: [Ship]) -> Bool {
+  has_allowed_size(ship) and has_short_name(ship) and every other in among {
+    other.id == ship.id or not is_same_name(other.name, ship.name)
   }
 }
 
@@ -85,6 +87,8 @@ pub fn Day.add(edit self, ship: Ship) {
     @ships == old @ships + [Ship { ..ship, id: @ships[@ships.size - 1].id }]
   }
 
+  claim @opening == old @opening and @budget == old @budget
+
   if as_drawn(ship.name).is_empty() { fail Unwelcome.bad_name }
   if has_lookalike(@ships, ship.name) { fail Unwelcome.name_taken }
   id = (@ships.last()?.id else 0).checked_add(1) else fail Unwelcome.no_id_left
@@ -112,6 +116,7 @@ pub fn Day.admit(edit self, take ship: Ship) {
 
 pub fn Day.remove(edit self, id: Int) {
   claim @ships == (old @ships).filter(ship => ship.id != id)
+  claim @opening == old @opening and @budget == old @budget
 
   @ships.retain(ship => ship.id != id)
 }
