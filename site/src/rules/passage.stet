@@ -26,6 +26,9 @@ pub fn Passage.new(lane: Lane, take ships: List<Ship>) -> Passage {
   claim succeeds == may_share(lane, ships)
   claim if succeeds { result.lane == lane and result.ships == ships }
 
+  // Those that are turned away are given a true reason.
+  claim if fails reason { is_true_reason(reason, lane, ships) }
+
   first = ships.first() else fail Refusal.no_ships
   if ships.any(ship => times_listed(ships, ship.id) > 1) { fail Refusal.same_ship_twice }
   if ships.any(ship => ship.beam > max_beam(lane)) { fail Refusal.too_wide }
@@ -34,6 +37,17 @@ pub fn Passage.new(lane: Lane, take ships: List<Ship>) -> Passage {
   excess = length_needed(ships) - lane.length
   if excess > 0 { fail Refusal.too_long(excess) }
   Passage { lane, ships }
+}
+
+pub spec fn is_true_reason(reason: Refusal, lane: Lane, ships: [Ship]) -> Bool {
+  match reason {
+    :no_ships => ships.size == 0
+    :same_ship_twice => ships.any(ship => ships.count(it => it.id == ship.id) > 1)
+    :too_wide => ships.any(ship => 2 + ship.beam + 2 > lane.width)
+    :opposite_ways => ships.any(it => it.from == :sea) and ships.any(it => it.from == :lake)
+    :too_long(excess) =>
+      excess > 0 and ships.sum(it => Int(it.length)) + (ships.size + 1) * 10 == lane.length + excess
+  }
 }
 
 // This covers a passage that was made in any way, such as by `without`.
@@ -66,7 +80,15 @@ pub fn Passage.ready_at(self) -> Int {
 }
 
 // The length of the longest ship that could still join.
-pub fn Passage.room(self) -> Int { max(0, @lane.length - length_needed(@ships) - end_clearance) }
+pub fn Passage.room(self) -> Int {
+  claim every ship: Ship {
+    if may_share(@lane, [ship]) and ship.from == @from() and times_listed(@ships, ship.id) == 0 {
+      may_share(@lane, @ships + [ship]) == (ship.length <= result)
+    }
+  }
+
+  max(0, @lane.length - length_needed(@ships) - end_clearance)
+}
 
 pub fn times_listed(ships: [Ship], id: Int) -> Int { ships.count(ship => ship.id == id) }
 

@@ -1,6 +1,6 @@
 // The order of the passages in each lane, and the moves that change it.
 import ./canal { Lane, Ship }
-import ./passage { Passage, may_share, times_listed }
+import ./passage { Passage, is_true_reason, may_share, times_listed }
 
 // Where ships can be put: in a new passage ahead of the one at `index`, or in that passage itself.
 // The index is into the lane as it stands, before the ships have left their old places.
@@ -83,6 +83,9 @@ pub fn Plan.place(edit self, ships: [Ship], spot: Spot) {
   // A move that fits is never refused, and lands where it was aimed.
   claim succeeds == may_share(spot.lane, partners_at((old self).passages(spot.lane), spot) + ships)
   claim if succeeds { is_move(old self, ships, spot, self) }
+  claim if fails reason {
+    is_true_reason(reason, spot.lane, partners_at((old self).passages(spot.lane), spot) + ships)
+  }
 
   // There's no other plan that this move could have led to.
   claim every after: Plan {
