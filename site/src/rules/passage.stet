@@ -57,6 +57,11 @@ pub proof fn keeps_the_rule(passage: Passage) {
   prove every ship in passage.ships { times_listed(passage.ships, ship.id) <= 1 }
 }
 
+pub proof fn first_few_may_share(lane: Lane, ships: [Ship], count: Int) {
+  require may_share(lane, ships) and 0 < count <= ships.size
+  claim may_share(lane, ships[..count])
+}
+
 // What's left once some ships have gone, or none if that's nothing.
 pub fn Passage.without(self, leaving: [Ship]) -> Passage? {
   claim every id: Int {

@@ -203,6 +203,34 @@ pub proof fn move_brings_no_stranger(
   rest_are_among(passages[spot.index + Int(spot.joins)..], [ship], ships)
 }
 
+// A ship from the arrivals that goes at the end of a lane disturbs no other passage.
+pub proof fn newcomer_goes_last(before: Plan, ship: Ship, spot: Spot, after: Plan) {
+  require is_move(before, [ship], spot, after) and not before.has(ship.id)
+  require spot.index + Int(spot.joins) == before.passages(spot.lane).size
+
+  spec passages = before.passages(spot.lane)
+  claim lineup(after.passages(spot.lane))
+    == lineup(passages[..spot.index]) + [partners_at(passages, spot) + [ship]]
+  claim every lane: Lane {
+    lane == spot.lane or lineup(after.passages(lane)) == lineup(before.passages(lane))
+  }
+
+  none_leaves(before.narrow, ship)
+  none_leaves(before.wide, ship)
+  none_leaves(passages[..spot.index], ship)
+}
+
+proof fn none_leaves(passages: [Passage], ship: Ship) {
+  require bookings_in(passages, ship.id) == 0
+  claim lineup_without(passages, [ship]) == lineup(passages)
+
+  if passages.last() is some(last) {
+    none_leaves(passages[..passages.size - 1], ship)
+    prove last.ships.filter(it => times_listed([ship], it.id) == 0) == last.ships
+    prove passages == passages[..passages.size - 1] + [last]
+  }
+}
+
 proof fn rest_are_among(passages: [Passage], leaving: [Ship], ships: [Ship]) {
   require are_among(lineup(passages), ships)
   claim are_among(lineup_without(passages, leaving), ships)
@@ -215,7 +243,7 @@ spec fn are_among(groups: [[Ship]], ships: [Ship]) -> Bool {
 }
 
 // The ships of each passage.
-spec fn lineup(passages: [Passage]) -> [[Ship]] { passages.map(it => it.ships) }
+pub spec fn lineup(passages: [Passage]) -> [[Ship]] { passages.map(it => it.ships) }
 
 spec fn lineup_without(passages: [Passage], leaving: [Ship]) -> [[Ship]] {
   passages
@@ -231,6 +259,6 @@ spec fn lineup_with(passages: [Passage], ships: [Ship], spot: Spot) -> [[Ship]] 
     + lineup_without(passages[spot.index + Int(spot.joins)..], ships)
 }
 
-spec fn partners_at(passages: [Passage], spot: Spot) -> [Ship] {
+pub spec fn partners_at(passages: [Passage], spot: Spot) -> [Ship] {
   if spot.joins and passages.get(spot.index) is some(passage) { passage.ships } else { [] }
 }
