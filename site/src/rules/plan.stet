@@ -227,7 +227,6 @@ proof fn none_leaves(passages: [Passage], ship: Ship) {
   if passages.last() is some(last) {
     none_leaves(passages[..passages.size - 1], ship)
     prove last.ships.filter(it => times_listed([ship], it.id) == 0) == last.ships
-    prove passages == passages[..passages.size - 1] + [last]
   }
 }
 

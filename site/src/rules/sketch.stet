@@ -74,9 +74,7 @@ fn add_lane(edit plan: Plan, lane: Lane, rows: [List<Int>], ships: [Ship]) {
         is_built_to(plan, original, lane, at + 1)
       }
     } by {
-      prove group == original.passages(lane)[at].ships
       next_one_fits(before, original, lane, at)
-      prove is_extended(before, lane, group, plan)
     }
   }
 }
@@ -125,7 +123,6 @@ fn add_passage(edit plan: Plan, lane: Lane, group: [Ship], ships: [Ship]) {
 
   index = plan.passages(lane).size
   for at, ship in group {
-    invariant index <= plan.passages(lane).size <= index + 1
     invariant if at == 0 { plan == old plan }
     invariant if fits and at > 0 { is_extended(old plan, lane, group[..at], plan) }
 
@@ -152,9 +149,7 @@ fn add_passage(edit plan: Plan, lane: Lane, group: [Ship], ships: [Ship]) {
 
     proof newcomer_goes_last(before, ship, spot, plan)
     proof move_brings_no_stranger(before, ship, spot, plan, ships)
-    prove if fits { is_extended(old plan, lane, group[..at + 1], plan) } by {
-      newcomer_goes_last(before, ship, spot, plan)
-    }
+    prove if fits { is_extended(old plan, lane, group[..at + 1], plan) }
   }
 }
 
