@@ -26,7 +26,8 @@ tried in Chromium.
   added stays in the form until the page is reloaded.
 
 Plans are saved in the browser. Undo goes back as far as the last reload, change of day, or change
-from another tab.
+from another tab. After that, a plan that **Clear** or **Use plan** replaced is gone. A browser
+that's killed can lose its last minute of saves.
 
 ## The lock
 
@@ -38,7 +39,8 @@ from another tab.
 The brief leaves these open, so they're choices:
 
 - Water is counted when it drains. So a chamber that's left full at the end of the day isn't
-  charged, and one that opens full is, once it drains. A plan or a suggestion can use that.
+  charged, and one that opens full is, once it drains. A plan or a suggestion can use that, so
+  one that saves a drain may still take more from the lake, and leave it in a chamber.
 - More than two ships may share. They lie in line, 10 m from the gates and each other, and 2 m from
   each wall.
 - Ships take 10 minutes to sail in, and 10 to sail out. A passage begins once its chamber is ready
@@ -47,15 +49,15 @@ The brief leaves these open, so they're choices:
   A plan that runs past the next midnight still counts against its own day.
 - A plan may go over its limits. The page says by how much.
 - Any day has up to 20 ships, each of 50 m or more and fitting a lane, with different names of 1 to
-  16 letters. A saved ship that breaks this, as after an edit by hand, is left out of its day. The
+  16 characters. A saved ship that breaks this, as after an edit by hand, is left out of its day. The
   page names it until the day is next changed, and it's then gone for good.
 - A "single move" takes one planned ship, or one whole passage, to another place in either lane.
   Sending a ship back to the arrivals isn't one, and nor is swapping two.
 
 ## What's proved
 
-The claims are in site/src/rules/, which has no vars or views. These hold of the schedule of any
-plan, from any opening levels:
+All but one of the claims are in site/src/rules/, which has no vars or views. These hold of the
+schedule of any plan, from any opening levels:
 
 - **A ship enters only a chamber that stands at its own level.** Each lane starts from its own
   opening level. Each fill or drain begins where the one before left the water, only once that's
@@ -75,6 +77,8 @@ And of plans, advice and days:
 
 - A move is accepted just when its ships may share there, and lands where it was aimed. The other
   ships keep their lanes and order, none is in a plan twice, and a refused move changes nothing.
+  Its reason is true, and so is the amount by which it's too long.
+- A chamber's free room is the length of the longest ship that could join, if it suits in other ways.
 - A suggestion with an Apply button holds the plan that its move leads to. That saves water, changes
   the totals by just the amounts that it carries, and leaves no ship out.
 - **If there's no suggestion, no single move would save water.** Otherwise none saves more than the
@@ -86,8 +90,12 @@ And of plans, advice and days:
 - Every day's ships are 50 m or more, fit a lane and are differently named, whether it's set, made
   up, entered or saved. A ship that keeps to the rules is never refused by a day that has room and
   an id left for it, and adding one never panics.
-- A plan that's read back holds only its day's own ships. A day comes back whole from its saved
-  record.
+- Adding or removing a ship changes nothing else about its day.
+- A plan that's read back holds only its day's own ships, and **a plan of those ships comes back the
+  same from its ids.** A day comes back whole from its saved record. If that has bad ships, each
+  good one whose name is its own is kept, and the rest are either kept or listed as left out.
+- The function by which a made-up day replaces your own is only called once that day was found blank,
+  or the person said yes. This claim is in app.stet, and what counts as blank is only tested.
 
 ### Where the proofs stop
 
@@ -114,13 +122,12 @@ And of plans, advice and days:
 - All that the page draws and does: its figures, words, pictures and charts, dragging, touch, the
   keys, Undo and the editor. On eight full days, the lanes, the log and the totals are read back and
   compared with a plain model of a lock keeper.
-- Where the water, gates and ships are while the day plays, the free room in a chamber, and which
-  reason a refused move or ship is given.
+- Where the water, gates and ships are while the day plays, and which reason the editor gives for a
+  ship that it refuses.
 - Which suggestions follow the first, and that a ride in an empty drain is found when there is one.
-- How good the search's plans are, since it can miss the best one. Tests show that the five set days
-  can be passed, and twenty made-up ones.
-- Saving, as JSON in the browser. A plan is kept as just its ships' ids, and is built again from
-  them after each change. That it comes back the same is tested on generated plans.
+- That the search finds any plan, and how good they are, since it can miss the best one. Tests show
+  that the five set days can be passed, and twenty made-up ones.
+- Saving, as JSON in the browser, and reading what's left of a damaged save.
 
 ## Stet's parts
 
