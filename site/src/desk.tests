@@ -1,7 +1,8 @@
-import test_tabs { BrowserTab, css, open_blank_tab, open_tab, role }
+import test_tabs { BrowserTab, css, open_blank_tab, open_tab, role, wait }
 import ./rules/canal { Lane }
 import ./steps {
-  arrivals, finish_first_day, open_own_day, put, ship, ships_in, totals, two_going_up,
+  alder_and_birch, arrivals, finish_first_day, open_own_day, put, ship, ships_in, totals,
+  two_going_up,
 }
 
 with test_tabs
@@ -36,6 +37,71 @@ test "clearing the plan is undone and redone, by the buttons or the keys" {
   expect ships_in(tab, "narrow") == ["Marigold", "Osprey"] and tab.is_disabled("Undo")
   if uses_keys { tab.press("ctrl+shift+z") } else { tab.click("Redo") }
   expect arrivals(tab).size == 6
+}
+
+// A day that's passed has a tick in its tab's label.
+fn open_day(tab: BrowserTab, title: Str) { tab.click(css("[role=tab]", text: title)) }
+
+const first_day_passed: List<Text> = [
+  "440 of 500 ML",
+  "70 of 90 min",
+  "Every ship is through, within both limits.",
+]
+
+test "a cleared plan comes back by Undo after a look at another day" {
+  tab = two_going_up()
+  finish_first_day(tab)
+  tab.click("Clear")
+  open_day(tab, "Small craft")
+  expect tab.is_disabled("Undo")
+  open_day(tab, "Last rains")
+  expect tab.is_enabled("Undo")
+  tab.click("Undo")
+  expect totals(tab) == first_day_passed
+}
+
+test "a plan that Use plan replaced comes back by Undo after a look at another day" {
+  tab = two_going_up()
+  tab.click("Show the best plans")
+  wait(1s)
+  tab.click("Use plan 2: 640 ML, 25 min")
+  for title in ["Giants", "Last rains"] { open_day(tab, title) }
+  tab.press("ctrl+z")
+  expect ships_in(tab, "narrow") == ["Marigold", "Osprey"] and arrivals(tab).size == 4
+}
+
+test "two days are undone and redone in turn, and neither changes the other" {
+  tab = two_going_up()
+  finish_first_day(tab)
+  tab.click("Clear")
+  open_day(tab, "Small craft")
+  put(tab, "Pipit", "last in the narrow lane")
+  open_day(tab, "Last rains")
+  tab.click("Undo")
+  expect totals(tab) == first_day_passed
+  open_day(tab, "Small craft")
+  expect ships_in(tab, "narrow") == ["Pipit"]
+  tab.click("Undo")
+  expect ships_in(tab, "narrow").is_empty() and arrivals(tab)[0] == "Pipit"
+  open_day(tab, "Last rains")
+  expect totals(tab) == first_day_passed
+  tab.click("Redo")
+  expect arrivals(tab).size == 6
+  open_day(tab, "Small craft")
+  tab.click("Redo")
+  expect ships_in(tab, "narrow") == ["Pipit"]
+}
+
+test "a removed ship comes back to its day and its passage, after work on another day" {
+  tab = alder_and_birch(200)
+  for button in ["Ships and limits", "Remove Birch", "Done", "Giants"] { tab.click(button) }
+  put(tab, "Plover", "last in the narrow lane")
+  open_day(tab, "Your own day")
+  tab.click("Undo")
+  expect ships_in(tab, "narrow") == ["Alder", "Birch"]
+  expect totals(tab)[..2] == ["120 of 0 ML", "50 of 0 min"]
+  open_day(tab, "Giants")
+  expect ships_in(tab, "narrow") == ["Plover"]
 }
 
 test "putting a ship where it was leaves nothing to undo" {
@@ -138,7 +204,7 @@ test "damage to any saved value costs just what needs it, and the rest is saved 
 fn planned_ships(tab: BrowserTab) -> List<Text> {
   tab.click("Giants")
   giants = ships_in(tab, "narrow")
-  tab.click(css("[role=tab]", text: "Your own day"))
+  open_day(tab, "Your own day")
   giants + ships_in(tab, "narrow") + ships_in(tab, "wide")
 }
 

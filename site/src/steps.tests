@@ -1,6 +1,8 @@
 // What the page tests do and read, in a scheduler's terms.
 import json
 import test_tabs { BrowserTab, css, open_blank_tab, open_tab }
+import ./rules/canal { Meters, Ship }
+import ./rules/helpers { plan_of, up }
 import ./rules/plan { Plan }
 import ./rules/saved_day { SavedDay }
 import ./rules/schedule { Cost, Opening }
@@ -27,6 +29,13 @@ pub fn open_plan(plan: Plan, opening: Opening) -> BrowserTab {
     (plan.passages(:narrow) + plan.passages(:wide)).flat_map(it => it.ships).sorted_by(it => it.id)
   own_day = SavedDay { ships, opening, budget: Cost { water: 0, waiting: 0 } }
   open_own_day(json.encode(OwnDesk { plans: OwnPlan { own_day: Sketch(plan) }, own_day }))
+}
+
+// Both lanes open at sea level, and two ships of this length go up the narrow one in turn.
+pub fn alder_and_birch(length: Meters) -> BrowserTab {
+  alder = Ship { ..up(1, length: length, beam: 30), name: "Alder" }
+  birch = Ship { ..alder, id: 2, name: "Birch" }
+  open_plan(plan_of([[alder], [birch]]), Opening { narrow: :sea, wide: :sea })
 }
 
 pub fn ship(name: Str) -> Text { css(".ship strong", text: name) }
