@@ -1,3 +1,4 @@
+import random
 import test_tabs { BrowserTab, css, open_blank_tab, open_tab, role, wait }
 import ./rules/canal { Lane }
 import ./steps {
@@ -247,5 +248,90 @@ test "the page speaks up just when something that was saved isn't showing" {
     expect tab.count(role(:alert)) == 1
     tab.store(:local, "desk", saved_days)
     expect tab.count(role(:alert)) == 0
+  }
+}
+
+type Step =
+  | open_another
+  | plan_a_ship
+  | clear
+  | set_a_limit
+  | add_a_ship
+  | make_up_a_day
+  | undo
+  | redo
+
+fn take_step(tab: BrowserTab, step: Step, number: Int) {
+  match step {
+    :plan_a_ship if arrivals(tab).first() is some(name) => put(tab, name, "last in the wide lane")
+    :clear if tab.is_enabled("Clear") => tab.click("Clear")
+    :set_a_limit | :add_a_ship if tab.is_visible("Ships and limits") => {
+      tab.click("Ships and limits")
+      tab.type(if step == :add_a_ship { "Name" } else { "Waiting limit (min)" }, "{number}")
+      if step == :add_a_ship { tab.click("Add ship") }
+      tab.click("Done")
+    }
+    :make_up_a_day if tab.is_visible("Make up a day") => {
+      tab.click("Make up a day")
+      wait(1s)
+      if tab.is_visible("Replace it") { tab.click("Replace it") }
+    }
+    :undo => tab.press("ctrl+z")
+    :redo => tab.press("ctrl+shift+z")
+    else => {}
+  }
+}
+
+fn board(tab: BrowserTab) -> List<Text> { tab.texts(css("#arrivals, .lane, #totals")) }
+
+// Each board that a day has shown, oldest first, and which of them it should show now.
+data Versions { boards: List<List<Text>>, at: Int = 0 }
+
+// Each run opens a browser, so there are just a few, from seeds.
+test "in any order of work, each day steps through its own versions and no other's" {
+  set_time_limit(120s)
+  var dice = random.new(each(0..4))
+  tab = two_going_up()
+  titles = ["Last rains", "Small craft", "Your own day"]
+  var days = List<Versions>()
+  for title in titles {
+    open_day(tab, title)
+    days.push(Versions { boards: [board(tab)] })
+  }
+
+  var showing = 2
+  for number in 0..50 {
+    step = if dice.chance(0.5) {
+      [Step.open_another, :undo, :redo][dice.below(3)]
+    } else {
+      Step.all[dice.below(Step.all.size)]
+    }
+
+    if step == :open_another {
+      showing = (showing + 1 + dice.below(2)) % 3
+      open_day(tab, titles[showing])
+    }
+
+    take_step(tab, step, number)
+    edit versions = days[showing]
+    match step {
+      :open_another => {}
+      :undo => versions.at = max(0, versions.at - 1)
+      :redo => versions.at = min(versions.boards.size - 1, versions.at + 1)
+      else => if board(tab) != versions.boards[versions.at] {
+        versions.at += 1
+        versions.boards.truncate(versions.at)
+        versions.boards.push(board(tab))
+      }
+    }
+
+    expect board(tab) == versions.boards[versions.at]
+    expect tab.is_enabled("Undo") == (versions.at > 0)
+    expect tab.is_enabled("Redo") == (versions.at < versions.boards.size - 1)
+  }
+
+  for at, versions in days {
+    open_day(tab, titles[at])
+    expect board(tab) == versions.boards[versions.at]
   }
 }
