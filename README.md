@@ -25,7 +25,8 @@ tried in Chromium.
   The page asks before a made-up day replaces one that isn't blank. A ship that's typed but not
   added stays in the form until the page is reloaded.
 
-Plans are saved in the browser. Undo goes back as far as the last reload, change of day, or change
+Plans are saved in the browser. Each day has its own Undo and Redo, which act on that day alone. On
+Your own day they cover its ships and limits too. They go back as far as the last reload or change
 from another tab. After that, a plan that **Clear** or **Use plan** replaced is gone. A browser
 that's killed can lose its last minute of saves.
 
@@ -94,6 +95,9 @@ And of plans, advice and days:
 - A plan that's read back holds only its day's own ships, and **a plan of those ships comes back the
   same from its ids.** A day comes back whole from its saved record. If that has bad ships, each
   good one whose name is its own is kept, and the rest are either kept or listed as left out.
+- Bringing back an earlier version of one day, as Undo and Redo do, restores its saved plan, ships and
+  limits, and **changes no other day's.** That they pick the open day and the right version is only
+  tested.
 - The function by which a made-up day replaces your own is only called once that day was found blank,
   or the person said yes. This claim is in app.stet, and what counts as blank is only tested.
 

@@ -1,27 +1,25 @@
 // The day that's open and its plan, which is saved in the browser. Other files change them only by
 // calling the functions here.
-import json { Json }
+import json
 import storage
 import extra/undo { History }
 import ./rules/day { Day }
 import ./rules/plan { Plan }
 import ./rules/salvage
 import ./rules/saved_day { SavedDay }
+import ./rules/saved_desk { Saved, Work }
 import ./rules/schedule { Schedule }
 import ./rules/season { Lesson }
 import ./rules/sketch { Sketch }
 
-// Each day's plan is kept under the day's name.
-data Saved { plans: Map<Text, Sketch>, own_day: SavedDay? = none, is_salvaged: Bool = false }
-Saved is Json { skip is_salvaged }
-
 live store =
-  storage.slot("desk", first_visit(), from_text: read_saved, on.outside_change: @history.clear())
+  storage.slot("desk", first_visit(), from_text: read_saved, on.outside_change: @histories.clear())
 
 // Each tab has its own day open.
 live opened = storage.slot<Text>("day", "last_rains", area: :tab)
 
-var history = History<Saved>.new()
+// Each day has its own Undo and Redo, which hold nothing of any other day.
+var histories = Map<Lesson, History<Work>>()
 
 pub live lesson = Lesson.from_name(@opened.value) else :last_rains
 pub live day = day_for(@lesson)
@@ -31,8 +29,8 @@ pub live cost = @schedule.cost()
 pub live passed = Lesson.all.filter(it => day_for(it).judge(plan_for(it)) == :met)
 pub live is_damaged = @store.is_unreadable or @store.value.is_salvaged
 pub live left_out_of_own_day = @store.value.own_day?.left_out() else []
-pub live can_undo = @history.can_undo()
-pub live can_redo = @history.can_redo()
+pub live can_undo = @histories.get(@lesson)?.can_undo() else false
+pub live can_redo = @histories.get(@lesson)?.can_redo() else false
 
 // The first day has been begun, with an empty drain for the trainee to get rid of.
 fn first_visit() -> Saved {
@@ -63,17 +61,12 @@ fn plan_for(chosen: Lesson) -> Plan {
   @store.value.plans.get(chosen.name)?.plan_for(day_for(chosen).ships) else Plan()
 }
 
-// Undo stops here, so that it never changes a day that isn't showing.
-pub fn open(chosen: Lesson) {
-  if chosen == @lesson { return }
-  @opened.set(chosen.name)
-  @history.clear()
-}
+pub fn open(chosen: Lesson) { @opened.set(chosen.name) }
 
 pub fn adopt(take next: Plan) {
   if next == @plan { return }
   name = @lesson.name
-  @history.record(@store.value)
+  record_step(@lesson)
   @store.change(saved => saved.plans[name] = Sketch(next))
 }
 
@@ -87,19 +80,29 @@ pub fn is_own_day_blank() -> Bool { day_for(:own_day) == Lesson.own_day.day() }
 pub fn replace_own_day(next: Day) { save_own_day(next, Plan()) }
 
 fn save_own_day(next: Day, its_plan: Plan) {
-  @history.record(@store.value)
+  record_step(:own_day)
   @store.change(saved => {
     saved.own_day = SavedDay(next)
     saved.plans[Lesson.own_day.name] = Sketch(its_plan)
   })
 }
 
+fn record_step(changing: Lesson) {
+  before = @store.value.work_on(changing)
+  @histories.get_or_insert(changing, History.new()).record(before)
+}
+
 pub fn step_back() {
-  var saved = copy @store.value
-  if @history.undo(edit saved) { @store.set(saved) }
+  var work = @store.value.work_on(@lesson)
+  if edit @histories.get(@lesson) is some(history) and history.undo(edit work) { bring_back(work) }
 }
 
 pub fn step_forward() {
-  var saved = copy @store.value
-  if @history.redo(edit saved) { @store.set(saved) }
+  var work = @store.value.work_on(@lesson)
+  if edit @histories.get(@lesson) is some(history) and history.redo(edit work) { bring_back(work) }
+}
+
+fn bring_back(work: Work) {
+  showing = @lesson
+  @store.change(saved => saved.bring_back(showing, work))
 }

@@ -129,6 +129,15 @@ test "two tabs work on different days, and neither undoes the other's work" {
   expect ships_in(second, "narrow") == ["Plover"]
 }
 
+test "Undo doesn't erase what another tab did to a day while it wasn't showing here" {
+  (first, second) = (two_going_up(), open_tab("/"))
+  first.click("Clear")
+  open_day(first, "Giants")
+  put(second, "Atlas", "last in the wide lane")
+  open_day(first, "Last rains")
+  expect first.is_disabled("Undo") and ships_in(first, "wide") == ["Atlas"]
+}
+
 test "saved text that can't be read gives a first visit" {
   tab = open_blank_tab()
   tab.store(:local, "desk", "[oops")
