@@ -59,6 +59,8 @@ pub fn lockages_in(tab: BrowserTab, lane: Str) -> Text {
 
 pub fn totals(tab: BrowserTab) -> List<Text> { tab.texts(css("#water p, #waiting p, #verdict")) }
 
+pub fn left_in_chambers(tab: BrowserTab) -> List<Text> { tab.texts(css("#totals .standing")) }
+
 // Plans the rest of the first day as well as it can be, from `two_going_up`.
 pub fn finish_first_day(tab: BrowserTab) {
   put(tab, "Calypso", "before Osprey in the narrow lane")

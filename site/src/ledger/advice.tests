@@ -2,7 +2,9 @@ import test_tabs { css }
 import ../rules/canal { Ship }
 import ../rules/helpers { down, plan_of }
 import ../rules/schedule { Opening }
-import ../steps { open_plan, put, ships_in, totals, two_going_up }
+import ../steps {
+  alder_and_birch, left_in_chambers, open_plan, put, ships_in, totals, two_going_up,
+}
 
 with test_tabs
 
@@ -22,6 +24,29 @@ test "a suggestion owns up to the waiting that it adds" {
   put(tab, "Wren", "last in the wide lane")
   expect tab.texts(css("#advice article p"))[0] == "Put Wren before Osprey in the narrow lane"
   expect tab.texts(css("#advice small"))[0] == "Saves 200 ML for 75 min more waiting"
+}
+
+test "a saving that only puts a drain off says so" {
+  tab = alder_and_birch(200)
+  expect totals(tab)[..2] == ["120 of 0 ML", "50 of 0 min"]
+  expect tab.texts(css("#advice article > :not(button)")) == [
+    "Put Alder last in the wide lane",
+    "Saves 120 ML and 50 min of waiting",
+    "Leaves 200 ML more in the chambers, to drain later",
+  ]
+  expect left_in_chambers(tab) == ["120 ML left in the chambers, not counted until it drains"]
+  tab.click("Apply: Put Alder last in the wide lane")
+  expect totals(tab)[..2] == ["0 of 0 ML", "0 of 0 min"]
+  expect left_in_chambers(tab) == ["320 ML left in the chambers, not counted until it drains"]
+}
+
+test "a saving that leaves no more in the chambers says nothing about them" {
+  tab = alder_and_birch(100)
+  expect tab.texts(css("#advice article > :not(button)"))
+    == ["Put Alder with Birch in the narrow lane", "Saves 120 ML and 50 min of waiting"]
+  expect left_in_chambers(tab) == ["120 ML left in the chambers, not counted until it drains"]
+  tab.click("Apply: Put Alder with Birch in the narrow lane")
+  expect left_in_chambers(tab) == ["120 ML left in the chambers, not counted until it drains"]
 }
 
 test "a double click applies one suggestion" {

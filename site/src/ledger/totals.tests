@@ -3,7 +3,9 @@ import test_tabs { BrowserTab, css }
 import ../rules/canal { Lane, Level }
 import ../rules/helpers { Wish, keepers_totals, plan_from }
 import ../rules/schedule { Opening }
-import ../steps { finish_first_day, open_plan, put, ships_in, totals, two_going_up }
+import ../steps {
+  finish_first_day, left_in_chambers, open_plan, put, ships_in, totals, two_going_up,
+}
 
 with test_tabs
 
@@ -32,6 +34,16 @@ test "a finished plan is judged on its water, and then on its waiting" {
     "200 of 90 min",
     "Within the allowance, but the ships wait 110 min too long.",
   ]
+}
+
+test "the totals show any water that's left in the chambers, even in a lane with no passage" {
+  tab = two_going_up()
+  expect left_in_chambers(tab) == ["320 ML left in the chambers, not counted until it drains"]
+  finish_first_day(tab)
+  expect left_in_chambers(tab).is_empty()
+  tab.click("Clear")
+  expect totals(tab)[0] == "0 of 500 ML"
+  expect left_in_chambers(tab) == ["200 ML left in the chambers, not counted until it drains"]
 }
 
 // Adds up figures such as "1,200 ML" and "waits 5 min".
