@@ -1,6 +1,6 @@
 import test_tabs { css }
-import ../rules/canal { Ship }
-import ../rules/helpers { down, plan_of }
+import ../rules/canal { Level, Ship }
+import ../rules/helpers { down, keepers_intake, keepers_totals, plan_from_seed, plan_of }
 import ../rules/schedule { Opening }
 import ../steps {
   alder_and_birch, left_in_chambers, open_plan, put, ships_in, totals, two_going_up,
@@ -84,4 +84,32 @@ test "two moves that are worded alike are both offered" {
     == ["Saves 80 ML and 45 min of waiting", "Saves 80 ML and 30 min of waiting"]
   tab.click(css("#advice article:last-child button"))
   expect ships_in(tab, "narrow") == ["Salt", "Spray"]
+}
+
+test "each suggestion owns up to any of its saving that the lake doesn't see" {
+  set_time_limit(120s)
+  var rises = List<Int>()
+  for seed in 0..12 {
+    opening = Opening { narrow: Level.all[seed % 2], wide: Level.all[seed / 2 % 2] }
+    plan = plan_from_seed(seed, 5)
+    tab = open_plan(plan, opening)
+    for at, offered in suggestions.for_plan(plan, opening) {
+      saved = keepers_totals(plan, opening).water - keepers_totals(offered.plan, opening).water
+      spared = keepers_intake(plan, opening) - keepers_intake(offered.plan, opening)
+      rise = saved - spared
+      rises.push(rise)
+      lines = tab.texts(css("#advice article:nth-of-type({at + 1}) > :not(button)"))
+      expect lines[1].starts_with("Saves {saved} ML")
+      if rise > 0 {
+        expect lines[2..] == ["Leaves {rise} ML more in the chambers, to drain later"]
+      } else {
+        expect lines.size == 2
+      }
+    }
+
+    tab.close()
+  }
+
+  // The seeds give moves that leave more, the same and less.
+  expect rises.any(it => it > 0) and rises.has(0) and rises.any(it => it < 0)
 }

@@ -1,7 +1,6 @@
-import random
 import test_tabs { BrowserTab, css }
 import ../rules/canal { Lane, Level }
-import ../rules/helpers { Wish, keepers_totals, plan_from }
+import ../rules/helpers { keepers_intake, keepers_totals, plan_from_seed }
 import ../rules/schedule { Opening }
 import ../steps {
   finish_first_day, left_in_chambers, open_plan, put, ships_in, totals, two_going_up,
@@ -58,18 +57,11 @@ test "on a full day, the lanes, the log and the totals all agree with a lock kee
   set_time_limit(120s)
   seed = each(0..8)
   opening = Opening { narrow: Level.all[seed % 2], wide: Level.all[seed / 2 % 2] }
-  var dice = random.new(seed)
-  plan = plan_from(List.filled_by(20, _ => Wish {
-    from: Level.all[dice.below(2)],
-    length: 50 + dice.below(150),
-    arrives: dice.below(300),
-    lane: Lane.all[dice.below(2)],
-    spot: u8(dice.below(256)),
-  }))
-
+  plan = plan_from_seed(seed, 20)
   kept = keepers_totals(plan, opening)
   tab = open_plan(plan, opening)
   for figures in ["#water b", ".lane .spent"] { expect sum_shown(tab, figures) == kept.water }
+  expect sum_shown(tab, "#water b, #totals .standing") == keepers_intake(plan, opening)
   for figures in ["#waiting b", ".aboard small", "#log tbody td:last-child"] {
     expect sum_shown(tab, figures) == kept.waiting
   }

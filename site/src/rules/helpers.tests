@@ -1,3 +1,4 @@
+import random
 import ./canal { Lane, Level, Meters, Ship, TimeOfDay }
 import ./passage { Passage }
 import ./plan { Plan, Spot }
@@ -48,10 +49,38 @@ pub fn plan_from(wishes: [Wish]) -> Plan {
   plan
 }
 
+pub fn plan_from_seed(seed: Int, ships: Size) -> Plan {
+  var dice = random.new(seed)
+  plan_from(List.filled_by(ships, _ => Wish {
+    from: Level.all[dice.below(2)],
+    length: 50 + dice.below(150),
+    arrives: dice.below(300),
+    lane: Lane.all[dice.below(2)],
+    spot: u8(dice.below(256)),
+  }))
+}
+
 pub fn keepers_totals(plan: Plan, opening: Opening) -> Cost {
   narrow = keep_lock(:narrow, opening.narrow, plan.passages(:narrow))
   wide = keep_lock(:wide, opening.wide, plan.passages(:wide))
   Cost { water: narrow.water + wide.water, waiting: narrow.waiting + wide.waiting }
+}
+
+// What the chambers opened with, and all that a keeper lets into them from the lake.
+pub fn keepers_intake(plan: Plan, opening: Opening) -> Int {
+  var cubic_meters = 0
+  for (lane, area, level) in [(Lane.narrow, 300 * 40, opening.narrow), (Lane.wide, 400 * 50, opening.wide)] {
+    var height = if level == :lake { 10 } else { 0 }
+    cubic_meters += area * height
+    for passage in plan.passages(lane) {
+      for next_height in if passage.ships[0].from == :lake { [10, 0] } else { [0, 10] } {
+        cubic_meters += area * max(0, next_height - height)
+        height = next_height
+      }
+    }
+  }
+
+  cubic_meters / 1000
 }
 
 // A lock keeper who goes through the day by the minute, and measures what leaves the chamber.
