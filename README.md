@@ -40,8 +40,11 @@ that's killed can lose its last minute of saves.
 The brief leaves these open, so they're choices:
 
 - Water is counted when it drains. So a chamber that's left full at the end of the day isn't
-  charged, and one that opens full is, once it drains. A plan or a suggestion can use that, so
-  one that saves a drain may still take more from the lake, and leave it in a chamber.
+  charged, and one that opens full is, once it drains. A plan that saves a drain may therefore take
+  more from the lake, so the totals show the **water left in the chambers**, if there's any. That's
+  one drain's worth for each chamber that ends the plan at lake level, and a lane with no passage
+  ends as it opened. A suggestion that raises it says by how much. It has no part in a verdict, a
+  preview, the search, or which suggestions are made.
 - More than two ships may share. They lie in line, 10 m from the gates and each other, and 2 m from
   each wall.
 - Ships take 10 minutes to sail in, and 10 to sail out. A passage begins once its chamber is ready
@@ -69,10 +72,12 @@ schedule of any plan, from any opening levels:
 - **Ships share a passage only if they're going the same way and fit with clearance,** at the sizes
   given above. No passage can exist that breaks this.
 - **Water use counts each draining exactly once, with or without a ship,** and counts nothing else.
+- **The water counted and the water left in the chambers add up to what they opened with and all
+  that their fills took from the lake.**
 - The total of waiting is each ship's wait added up, with every passage begun as soon as it can be.
   No wait is negative, or more than the total.
-- Both totals, and the water that carries no ship, equal a separate reckoning from just the plan and
-  the opening levels (reckoning.stet).
+- Both totals, the water that carries no ship and the water left equal a separate reckoning from just
+  the plan and the opening levels (reckoning.stet).
 
 And of plans, advice and days:
 
@@ -81,7 +86,7 @@ And of plans, advice and days:
   Its reason is true, and so is the amount by which it's too long.
 - A chamber's free room is the length of the longest ship that could join, if it suits in other ways.
 - A suggestion with an Apply button holds the plan that its move leads to. That saves water, changes
-  the totals by just the amounts that it carries, and leaves no ship out.
+  the totals and the water left by just the amounts that it carries, and leaves no ship out.
 - **If there's no suggestion, no single move would save water.** Otherwise none saves more than the
   first.
 - A ride in an empty drain that's hinted at takes no more water, and leaves less of it wasted.
@@ -128,7 +133,8 @@ And of plans, advice and days:
   compared with a plain model of a lock keeper.
 - Where the water, gates and ships are while the day plays, and which reason the editor gives for a
   ship that it refuses.
-- Which suggestions follow the first, and that a ride in an empty drain is found when there is one.
+- Which suggestions follow the first, and that a ride in an empty drain is found when there is one,
+  and leaves no more water in the chambers.
 - That the search finds any plan, and how good they are, since it can miss the best one. Tests show
   that the five set days can be passed, and twenty made-up ones.
 - Saving, as JSON in the browser, and reading what's left of a damaged save.

@@ -35,6 +35,11 @@ pub view Advice() {
         >
           "Apply"
         </button>
+        if suggestion.more_left > 0 {
+          <div class="later">
+            "Leaves {words.water(suggestion.more_left)} more in the chambers, to drain later"
+          </div>
+        }
       </article>
     }
   </section>

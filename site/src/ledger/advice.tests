@@ -1,6 +1,6 @@
 import test_tabs { css }
 import ../rules/canal { Level, Ship }
-import ../rules/helpers { down, keepers_intake, keepers_totals, plan_from_seed, plan_of }
+import ../rules/helpers { down, keepers_intake, keepers_totals, plan_from_seed, plan_of, up }
 import ../rules/schedule { Opening }
 import ../steps {
   alder_and_birch, left_in_chambers, open_plan, put, ships_in, totals, two_going_up,
@@ -89,9 +89,12 @@ test "two moves that are worded alike are both offered" {
 test "each suggestion owns up to any of its saving that the lake doesn't see" {
   set_time_limit(120s)
   var rises = List<Int>()
-  for seed in 0..12 {
-    opening = Opening { narrow: Level.all[seed % 2], wide: Level.all[seed / 2 % 2] }
-    plan = plan_from_seed(seed, 5)
+
+  // A saving that also empties a chamber is rare, so the first plan is made to have one.
+  plans =
+    [plan_of([[up(1)]], wide: [[down(2)]])] + List.filled_by(12, seed => plan_from_seed(seed, 5))
+  for number, plan in plans {
+    opening = Opening { narrow: Level.all[number % 2], wide: Level.all[number / 2 % 2] }
     tab = open_plan(plan, opening)
     for at, offered in suggestions.for_plan(plan, opening) {
       saved = keepers_totals(plan, opening).water - keepers_totals(offered.plan, opening).water
@@ -110,6 +113,6 @@ test "each suggestion owns up to any of its saving that the lake doesn't see" {
     tab.close()
   }
 
-  // The seeds give moves that leave more, the same and less.
+  // The plans give moves that leave more, the same and less.
   expect rises.any(it => it > 0) and rises.has(0) and rises.any(it => it < 0)
 }

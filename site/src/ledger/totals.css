@@ -11,6 +11,7 @@ h2 { font-size: 1rem }
 p { margin: 0; color: var(--muted-foreground) }
 b { color: var(--foreground); font: 700 1.7rem / 1.1 var(--font-heading); font-variant-numeric: lining-nums }
 .over b, small { color: var(--waste) }
+.standing { flex-basis: 100%; color: var(--muted-foreground) }
 
 svg[preserveAspectRatio] { width: 100%; height: 16px; overflow: visible }
 rect { transition: width 0.3s, x 0.3s }

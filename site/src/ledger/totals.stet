@@ -7,6 +7,7 @@ import ../words
 pub view Totals() {
   live budget = desk.day.budget
   live wasted = desk.schedule.wasted_water()
+  live standing = desk.schedule.water_left()
   live verdict = desk.day.judge(desk.plan)
 
   <section id="totals" class="totals" aria-label="Totals">
@@ -16,6 +17,11 @@ pub view Totals() {
       <Gauge used={desk.cost.water} limit={@budget.water} wasted={@wasted}/>
       if @wasted > 0 {
         <small>"{words.water(@wasted)} of it carries no ship"</small>
+      }
+      if @standing > 0 {
+        <small class="standing">
+          "{words.water(@standing)} left in the chambers, not counted until it drains"
+        </small>
       }
     </div>
     <div id="waiting" class="total" class.over={desk.cost.waiting > @budget.waiting}>

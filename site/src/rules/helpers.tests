@@ -69,7 +69,10 @@ pub fn keepers_totals(plan: Plan, opening: Opening) -> Cost {
 // What the chambers opened with, and all that a keeper lets into them from the lake.
 pub fn keepers_intake(plan: Plan, opening: Opening) -> Int {
   var cubic_meters = 0
-  for (lane, area, level) in [(Lane.narrow, 300 * 40, opening.narrow), (Lane.wide, 400 * 50, opening.wide)] {
+  for (lane, area, level) in [
+    (Lane.narrow, 300 * 40, opening.narrow),
+    (Lane.wide, 400 * 50, opening.wide),
+  ] {
     var height = if level == :lake { 10 } else { 0 }
     cubic_meters += area * height
     for passage in plan.passages(lane) {

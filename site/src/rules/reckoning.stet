@@ -17,6 +17,12 @@ pub spec fn wasted_water(plan: Plan, opening: Opening) -> Int {
     + 200 * empty_drains(opening.wide, plan.passages(:wide))
 }
 
+// One drain's worth for each chamber that ends at lake level.
+pub spec fn water_left(plan: Plan, opening: Opening) -> Int {
+  120 * Int(is_full_after(opening.narrow, plan.passages(:narrow)))
+    + 200 * Int(is_full_after(opening.wide, plan.passages(:wide)))
+}
+
 pub spec fn waiting(plan: Plan, opening: Opening) -> Int {
   lane_waiting(:narrow, opening.narrow, plan.passages(:narrow))
     + lane_waiting(:wide, opening.wide, plan.passages(:wide))

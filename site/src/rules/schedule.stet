@@ -1,7 +1,8 @@
 // What a plan comes to: the lockages of both lanes, and their cost in water and in waiting.
 import ./canal { Lane, Level }
 import ./lockages {
-  Lockage, admits_ships_safely, carries, has_no_needless_turn, is_unbroken, keeps_time, waits,
+  Lockage, admits_ships_safely, carries, has_no_needless_turn, is_unbroken, keeps_time, level_after,
+  waits,
 }
 import ./plan { Plan }
 import ./reckoning
@@ -19,7 +20,7 @@ pub fn Cost.minus(self, other: Cost) -> Cost {
   Cost { water: @water - other.water, waiting: @waiting - other.waiting }
 }
 
-pub type Schedule { narrow: List<Lockage>, wide: List<Lockage> }
+pub type Schedule { opening: Opening, narrow: List<Lockage>, wide: List<Lockage> }
 
 pub fn Schedule.new(plan: Plan, opening: Opening) -> Schedule {
   // Each lane is worked from its own opening level, and carries just the plan's passages for it.
@@ -40,8 +41,15 @@ pub fn Schedule.new(plan: Plan, opening: Opening) -> Schedule {
   claim result.cost().water == reckoning.water(plan, opening)
   claim result.wasted_water() == reckoning.wasted_water(plan, opening)
   claim result.cost().waiting == reckoning.waiting(plan, opening)
+  claim result.water_left() == reckoning.water_left(plan, opening)
+
+  // All that the chambers opened with or took from the lake is either counted or shown as left.
+  claim result.cost().water + result.water_left()
+    == 120 * (Int(opening.narrow == :lake) + rises(result.lockages(:narrow)))
+      + 200 * (Int(opening.wide == :lake) + rises(result.lockages(:wide)))
 
   Schedule {
+    opening,
     narrow: lockages.work_out(:narrow, opening.narrow, plan.passages(:narrow)),
     wide: lockages.work_out(:wide, opening.wide, plan.passages(:wide)),
   }
@@ -58,6 +66,13 @@ pub fn Schedule.water(self, lane: Lane) -> Int {
 // The part of the water that goes to the sea with no ship in the chamber.
 pub fn Schedule.wasted_water(self) -> Int {
   Lane.all.sum(lane => @lockages(lane).count(it => it.is_drain() and it.is_empty()) * lane.water())
+}
+
+// The water that stands in the chambers once the plan is over, which no total counts.
+pub fn Schedule.water_left(self) -> Int {
+  Lane.all.sum(lane => {
+    if level_after(@opening.level(lane), @lockages(lane)) == :lake { lane.water() } else { 0 }
+  })
 }
 
 pub fn Schedule.cost(self) -> Cost {
@@ -91,6 +106,8 @@ proof fn waits_add_up(worked: [Lockage]) {
     every ship in lockage.ships { lockage.starts - ship.arrives <= waits(worked) }
   }
 }
+
+spec fn rises(worked: [Lockage]) -> Int { worked.count(lockage => lockage.from == :sea) }
 
 spec fn falls(worked: [Lockage]) -> Int {
   worked.count(lockage => lockage.from == :lake and lockage.to() == :sea)

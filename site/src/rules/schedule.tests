@@ -1,4 +1,4 @@
-import ./helpers { Wish, down, keepers_totals, plan_from, plan_of, up }
+import ./helpers { Wish, down, keepers_intake, keepers_totals, plan_from, plan_of, up }
 
 const both_low = Opening { narrow: :sea, wide: :sea }
 
@@ -21,5 +21,7 @@ test "both lanes are added up, each from its own opening level" {
 
 test "the totals match a lock keeper's" (wishes: List<Wish>, opening: Opening) {
   plan = plan_from(wishes)
-  expect Schedule(plan, opening).cost() == keepers_totals(plan, opening)
+  schedule = Schedule(plan, opening)
+  expect schedule.cost() == keepers_totals(plan, opening)
+  expect schedule.cost().water + schedule.water_left() == keepers_intake(plan, opening)
 }

@@ -8,7 +8,8 @@ import ./schedule { Cost, Opening, Schedule }
 const max_suggestions = 3
 
 // `plan` is the plan once these ships have moved, and `change` is what that does to its cost.
-pub data Suggestion { ships: List<Ship>, spot: Spot, plan: Plan, change: Cost }
+// `more_left` is the rise in the water that's left in the chambers, and is negative for a fall.
+pub data Suggestion { ships: List<Ship>, spot: Spot, plan: Plan, change: Cost, more_left: Int }
 
 // The moves that save most come first, and of those, the ones that leave least waiting.
 pub fn for_plan(plan: Plan, opening: Opening) -> List<Suggestion> {
@@ -64,7 +65,8 @@ pub fn free_ride(plan: Plan, opening: Opening, unplanned: [Ship]) -> Suggestion?
       if after.wasted_water() < before.wasted_water() {
         change = after.cost().minus(before.cost())
         if change.water == 0 {
-          found.push(Suggestion { ships: [ship], spot, plan: fuller, change })
+          more_left = after.water_left() - before.water_left()
+          found.push(Suggestion { ships: [ship], spot, plan: fuller, change, more_left })
         }
       }
     }
@@ -96,6 +98,8 @@ spec fn is_as_described(suggestion: Suggestion, plan: Plan, opening: Opening) ->
     and suggestion.change.water == reckoning.water(after, opening) - reckoning.water(plan, opening)
     and suggestion.change.waiting
       == reckoning.waiting(after, opening) - reckoning.waiting(plan, opening)
+    and suggestion.more_left
+      == reckoning.water_left(after, opening) - reckoning.water_left(plan, opening)
 }
 
 // Wherever these ships are moved to, the change in the water is no lower than `best`.
@@ -163,8 +167,10 @@ fn saving_move(plan: Plan, opening: Opening, ships: [Ship], spot: Spot) -> Sugge
 
   var moved = plan
   moved.place(ships, spot) catch _ { return none }
-  change = Schedule(moved, opening).cost().minus(Schedule(plan, opening).cost())
-  if change.water < 0 { Suggestion { ships, spot, plan: moved, change } } else { none }
+  (before, after) = (Schedule(plan, opening), Schedule(moved, opening))
+  change = after.cost().minus(before.cost())
+  more_left = after.water_left() - before.water_left()
+  if change.water < 0 { Suggestion { ships, spot, plan: moved, change, more_left } } else { none }
 }
 
 // A ship can move by itself, or with the rest of its passage.

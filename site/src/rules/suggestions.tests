@@ -54,5 +54,8 @@ test "a free ride takes no more water" (wishes: List<Wish>, opening: Opening) {
   plan = plan_from(wishes[..min(wishes.size, 20)])
   ride = free_ride(plan, opening, [up(-1), down(-2)])
   expect (ride is none) == (Schedule(plan, opening).wasted_water() == 0)
-  if ride is some(found) { expect found.change.water == 0 and found.ships == [down(-2)] }
+  if ride is some(found) {
+    expect found.change.water == 0 and found.ships == [down(-2)]
+    expect found.more_left == 0
+  }
 }
