@@ -1,4 +1,4 @@
-import test_tabs { BrowserTab, css, open_tab }
+import test_tabs { BrowserTab, css, open_tab, role }
 import ./steps { arrivals, lockages_in, put, ships_in, totals }
 
 with test_tabs
@@ -44,6 +44,36 @@ test "a ship that can't be added is explained" {
     add_ship(tab, name)
     expect tab.is_visible(problem) and tab.texts(css(".fleet li")) == ["06:00 Owl"]
   }
+}
+
+const limit_wanted = "Give a whole number from 0 to 99,999."
+const length_wanted = "Give whole meters from 50 to 380, rounded up."
+const beam_wanted = "Give whole meters from 1 to 46, rounded up."
+
+fn refusals(tab: BrowserTab) -> List<Text> {
+  tab.texts(role(:alert)).map(it => it.replace(" Dismiss", ""))
+}
+
+test "a limit that's refused says what's wanted, and the old one stays" {
+  tab = open_editor()
+  tab.type("Water allowance (ML)", "100000")
+  tab.type("Waiting limit (min)", "2.5")
+  tab.press("tab")
+  expect refusals(tab)
+    == ["Water allowance (ML): {limit_wanted}", "Waiting limit (min): {limit_wanted}"]
+  expect totals(tab)[..2] == ["0 of 600 ML", "0 of 180 min"]
+  tab.type("Water allowance (ML)", "1,200")
+  tab.click("Done")
+  expect totals(tab)[..2] == ["0 of 1,200 ML", "0 of 180 min"]
+}
+
+test "a length or a beam that's refused says what's wanted, and adds no ship" {
+  (field, entry, wanted) =
+    each(("Beam (m)", "32.3", beam_wanted), ("Length (m)", "1000", length_wanted))
+  tab = open_editor()
+  tab.type(field, entry)
+  add_ship(tab, "Owl")
+  expect refusals(tab) == ["{field}: {wanted}"] and tab.count(css(".fleet li")) == 0
 }
 
 test "a limit that's typed is kept when Escape closes the editor, unless it's no number" {
