@@ -1,4 +1,4 @@
-import test_tabs { BrowserTab, css, open_tab, role }
+import test_tabs { BrowserTab, css, open_blank_tab, open_tab, role }
 import ./steps { arrivals, lockages_in, put, ships_in, totals }
 
 with test_tabs
@@ -74,6 +74,64 @@ test "a length or a beam that's refused says what's wanted, and adds no ship" {
   tab.type(field, entry)
   add_ship(tab, "Owl")
   expect refusals(tab) == ["{field}: {wanted}"] and tab.count(css(".fleet li")) == 0
+}
+
+const figures: List<(Text, Text)> = [
+  ("Water allowance (ML)", limit_wanted),
+  ("Waiting limit (min)", limit_wanted),
+  ("Length (m)", length_wanted),
+  ("Beam (m)", beam_wanted),
+]
+
+test "every field for a figure says what it wants, whatever is wrong with the entry" {
+  set_time_limit(120s)
+  (field, wanted) = figures[each(0..figures.size)]
+  tab = open_editor()
+  expect tab.count(css("dialog [inputmode]")) == figures.size
+  tab.type("Name", "Owl")
+  for entry in ["100000", "-5", "2.5", "60.0", "1e2", "1 200", "ten", "9".repeat(30)] {
+    tab.type(field, entry)
+    tab.press("enter")
+    expect refusals(tab) == ["{field}: {wanted}"]
+  }
+
+  tab.click("Done")
+  expect not tab.screen().contains("isn't valid")
+  expect totals(tab) == ["0 of 600 ML", "0 of 180 min", "No ships are expected."]
+}
+
+test "a limit that's refused as the editor closes says what's wanted too" {
+  tab = open_editor()
+  tab.type("Waiting limit (min)", "-5")
+  tab.click("Done")
+  expect refusals(tab) == ["Waiting limit (min): {limit_wanted}"]
+  tab.click("Dismiss")
+  expect refusals(tab).is_empty()
+}
+
+test "figures are read as the person's language writes them, and other refusals keep their words" {
+  tab = open_blank_tab()
+  tab.set_language("de")
+  tab.visit("/")
+  for button in ["Your own day", "Ships and limits"] { tab.click(button) }
+  for (length, beam, problem) in [
+    ("49", "24", "The lock takes no ship under 50 m."),
+    ("999", "24", "Neither lane takes a ship over 380 m long."),
+    ("150", "47", "Neither lane takes a ship over 46 m wide."),
+    ("150", "", "Give the ship a length, a beam and a time of arrival."),
+  ] {
+    tab.type("Length (m)", length)
+    tab.type("Beam (m)", beam)
+    add_ship(tab, "Owl")
+    expect refusals(tab) == [problem]
+  }
+
+  tab.type("Beam (m)", "٢٤")
+  add_ship(tab, "Owl")
+  expect tab.texts(css(".fleet li")) == ["06:00 Owl"]
+  tab.type("Water allowance (ML)", "1,200")
+  tab.press("enter")
+  expect refusals(tab) == ["Water allowance (ML): That could be two numbers. Write 1200 or 1,2."]
 }
 
 test "a limit that's typed is kept when Escape closes the editor, unless it's no number" {
