@@ -23,7 +23,8 @@ tried in Chromium.
 - **Play** runs the day in the two pictures, and the chart of levels under them sets the time.
 - There are five set days. On **Your own day**, enter ships and limits, or have a day made up.
   The page asks before a made-up day replaces one that isn't blank. A ship that's typed but not
-  added stays in the form until the page is reloaded.
+  added stays in the form until the page is reloaded. A limit, a length or a beam that's refused
+  says what's wanted.
 
 Plans are saved in the browser. Each day has its own Undo and Redo, which act on that day alone. On
 Your own day they cover its ships and limits too. They go back as far as the last reload or change
@@ -142,7 +143,8 @@ And of plans, advice and days:
 ## Stet's parts
 
 The page uses the starter's look, extra/sortable, extra/data_table, extra/undo, icons, and the
-widgets for tabs, dialogs, toasts, tooltips and shortcuts. Whole passages are the rows of a sortable
+widgets for tabs, dialogs, toasts, tooltips and shortcuts. Stet reads the editor's figures, and the
+page rewords its "This isn't valid." through `notices`, by matching those words. Whole passages are the rows of a sortable
 board. Single ships aren't, since a ship can land in a passage as well as between two, so they use
 that package's `dragging` under this page's own markup. The editor's choices are short and plain, so
 they're the browser's selects and not widgets/menus. The charts are drawn by hand in SVG.

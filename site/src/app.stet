@@ -6,6 +6,7 @@ import widgets/tooltips
 import ./board/arrivals { Arrivals }
 import ./board/drag { CarriedShip }
 import ./board/lanes { Lanes }
+import ./day_editor { RefusedFigures }
 import ./desk
 import ./keys
 import ./ledger/advice { Advice }
@@ -35,6 +36,7 @@ view Page() {
       <tabs.Panel id="days" class="day">
         <Briefing/>
         <Losses/>
+        <RefusedFigures/>
         <section class="replay" aria-label="The day at the lock">
           <div class="pictures" style.--dryness="{min(100, Int(desk.lesson) * 25)}%">
             for lane in Lane.all { <LockPicture lane={lane}/> }

@@ -17,3 +17,8 @@ input, select { width: 100%; min-width: 0 }
 
 .fleet { display: flex; flex-wrap: wrap; gap: 6px; margin: 14px 0 0; padding: 0; outline: none }
 .fleet li { display: flex; align-items: center; margin: 0; padding-left: 10px; border: 1px solid; border-radius: var(--radius); color: var(--way) }
+
+.refused-figures { display: grid; gap: 6px; margin-block: 12px }
+.editor .refused-figures { position: sticky; bottom: 0; margin-bottom: 0; background: var(--popover) }
+.refused-figures .alert { display: flex; align-items: center; justify-content: space-between; gap: 12px; margin: 0 }
+.refused-figures p { margin: 0 }

@@ -1,5 +1,6 @@
 // Sets the ships and limits of the scheduler's own day.
 import icons { Icon }
+import notices { Notices }
 import unicode
 import widgets/dialog
 import ./desk
@@ -36,7 +37,32 @@ pub view DayEditor(on.close) {
         </li>
       }
     </ul>
+    <RefusedFigures/>
   </dialog.Dialog>
+}
+
+table Figure | label: Str             | wanted: Str {
+  water      | "Water allowance (ML)" | "Give a whole number from 0 to 99,999."
+  waiting    | "Waiting limit (min)"  | "Give a whole number from 0 to 99,999."
+  length     | "Length (m)"           | "Give whole meters from 50 to 380, rounded up."
+  beam       | "Beam (m)"             | "Give whole meters from 1 to 46, rounded up."
+}
+
+// Stet reads the figures, in the person's own language, but has the same words for most that it
+// refuses. This rewords just those notices, and Stet goes on showing all the others. The page draws
+// it too, since a limit can be refused as the editor closes.
+pub view RefusedFigures() {
+  <Notices class="refused-figures">
+    view show(notice) {
+      if Figure.all.first_where(it => notice.text == "{it.label}: This isn't valid.")
+          is some(figure) {
+        <div class="alert warning">
+          <p>"{figure.label}: "<span>{figure.wanted}</span></p>
+          <notices.Buttons notice={notice}/>
+        </div>
+      }
+    }
+  </Notices>
 }
 
 fn remove(ship: Ship) {
@@ -63,7 +89,7 @@ view Settings() {
 
   <div class="fields settings">
     <label>
-      "Water allowance (ML)"
+      {Figure.water.label}
       <input
         inputmode="numeric"
         value={water}
@@ -71,7 +97,7 @@ view Settings() {
       />
     </label>
     <label>
-      "Waiting limit (min)"
+      {Figure.waiting.label}
       <input
         inputmode="numeric"
         value={waiting}
@@ -100,13 +126,15 @@ var time = "06:00"
 view NewShip() {
   var problem: Text? = none
 
-  fn add() {
+  // This takes `form`, so that a figure which can't be read gets a notice and not the browser's
+  // bubble, which couldn't be reworded.
+  fn add(ship_name: Text) {
     @problem = "Give the ship a length, a beam and a time of arrival."
     (some(long), some(broad), some(arrives)) = (@length, @beam, words.read_clock(@time)) else return
     var busier = desk.day
     ship = Ship {
       id: 0,
-      name: unicode.trim(@name),
+      name: unicode.trim(ship_name),
       kind: @kind,
       length: long,
       beam: broad,
@@ -124,8 +152,8 @@ view NewShip() {
     Window.focus("ship-name")
   }
 
-  <form class="fields" on.submit={add()}>
-    <label>"Name" <input id="ship-name" autofocus value={edit @name}/></label>
+  <form class="fields" on.submit={add(form)}>
+    <label>"Name" <input id="ship-name" name="ship_name" autofocus value={edit @name}/></label>
     <label>
       "Kind"
       <select value={edit @kind}>
@@ -140,8 +168,8 @@ view NewShip() {
         }
       </select>
     </label>
-    <label>"Length (m)" <input inputmode="numeric" value={edit @length}/></label>
-    <label>"Beam (m)" <input inputmode="numeric" value={edit @beam}/></label>
+    <label>{Figure.length.label} <input inputmode="numeric" value={edit @length}/></label>
+    <label>{Figure.beam.label} <input inputmode="numeric" value={edit @beam}/></label>
     <label>"Arrives at" <input type="time" value={edit @time}/></label>
     <button class="primary">"Add ship"</button>
     if @problem is some(message) { <p class="danger" role="alert">{message}</p> }
