@@ -27,7 +27,10 @@ OwnDesk is json.Json
 pub fn open_plan(plan: Plan, opening: Opening) -> BrowserTab {
   ships =
     (plan.passages(:narrow) + plan.passages(:wide)).flat_map(it => it.ships).sorted_by(it => it.id)
-  own_day = SavedDay { ships, opening, budget: Cost { water: 0, waiting: 0 } }
+  open_saved_day(SavedDay { ships, opening, budget: Cost { water: 0, waiting: 0 } }, plan)
+}
+
+pub fn open_saved_day(own_day: SavedDay, plan: Plan) -> BrowserTab {
   open_own_day(json.encode(OwnDesk { plans: OwnPlan { own_day: Sketch(plan) }, own_day }))
 }
 

@@ -1,5 +1,10 @@
-import test_tabs { css, wait }
-import ../steps { totals, two_going_up }
+import test_tabs { BrowserTab, becomes_true, css, wait }
+import ../rules/canal { Level, Meters, Ship }
+import ../rules/helpers { up }
+import ../rules/plan { Plan }
+import ../rules/saved_day { SavedDay }
+import ../rules/schedule { Opening }
+import ../steps { open_saved_day, totals, two_going_up }
 
 with test_tabs
 
@@ -25,4 +30,65 @@ test "one day's plans aren't offered on another" {
   tab.click("Giants")
   wait(1s)
   expect tab.count(css(".choices button")) == 0 and tab.is_enabled("Show the best plans")
+}
+
+fn show_best_plans(tab: BrowserTab) {
+  tab.click("Show the best plans")
+  expect becomes_true(60s, () => tab.count(css(".choices button")) > 0)
+}
+
+fn use_plan(tab: BrowserTab, number: Int) { tab.click(css(".choices button:nth-child({number})")) }
+
+// Each of the chart's words and numbers that lies over another, or on a disc that isn't its own.
+fn clashes(tab: BrowserTab) -> List<(Text, Text)> {
+  (labels, boxes) =
+    (tab.texts(css("#best-plans text")), tab.bounding_boxes(css("#best-plans text")))
+  discs = tab.bounding_boxes(css("#best-plans circle:not(.own)"))
+  var found = List<(Text, Text)>()
+  for at, box in boxes {
+    own_discs = Int(labels[at].to_int() is not none)
+    if discs.count(disc => disc.overlaps(box)) > own_discs { found.push((labels[at], "a disc")) }
+    for earlier in 0..at {
+      if box.overlaps(boxes[earlier]) { found.push((labels[earlier], labels[at])) }
+    }
+  }
+
+  found
+}
+
+test "on Drought with plan 2 in use, all six numbers and Your plan can be read" {
+  tab = two_going_up()
+  tab.click("Drought")
+  show_best_plans(tab)
+  use_plan(tab, 2)
+  expect tab.texts(css(".rank")) == ["1", "2", "3", "4", "5", "6"] and tab.is_visible("Your plan")
+  expect clashes(tab) == []
+}
+
+const crowded_sizes: List<(Meters, Meters, Level)> = [
+  (160, 24, :sea), (170, 25, :lake), (90, 15, :sea), (340, 46, :lake), (110, 17, :lake),
+  (160, 24, :lake), (100, 16, :sea), (160, 24, :lake), (210, 30, :sea), (200, 29, :lake),
+  (270, 37, :lake), (140, 21, :lake), (170, 25, :lake), (230, 32, :lake), (100, 16, :lake),
+  (180, 26, :lake), (280, 39, :lake), (140, 21, :lake), (140, 21, :sea), (190, 27, :lake),
+]
+
+fn crowded_ships() -> List<Ship> {
+  List.filled_by(crowded_sizes.size, at => {
+    (length, beam, from) = crowded_sizes[at]
+    Ship { ..up(at, length: length, beam: beam, arrives: 360 + 20 * at), from }
+  })
+}
+
+fn open_chart(ships: [Ship], budget: Cost) -> BrowserTab {
+  opening = Opening { narrow: :sea, wide: :sea }
+  tab = open_saved_day(SavedDay { ships, opening, budget }, Plan())
+  show_best_plans(tab)
+  tab
+}
+
+test "two plans that cost nearly the same both show their numbers" {
+  set_time_limit(120s)
+  tab = open_chart(crowded_ships(), Cost { water: 1500, waiting: 400 })
+  expect tab.texts(css(".rank")) == ["1", "2", "3", "4", "5"]
+  expect clashes(tab) == []
 }
