@@ -1,6 +1,6 @@
 import test_tabs { BrowserTab, becomes_true, css, wait }
 import ../rules/canal { Level, Meters, Ship }
-import ../rules/helpers { up }
+import ../rules/helpers { down, up }
 import ../rules/plan { Plan }
 import ../rules/saved_day { SavedDay }
 import ../rules/schedule { Opening }
@@ -91,4 +91,40 @@ test "two plans that cost nearly the same both show their numbers" {
   tab = open_chart(crowded_ships(), Cost { water: 1500, waiting: 400 })
   expect tab.texts(css(".rank")) == ["1", "2", "3", "4", "5"]
   expect clashes(tab) == []
+}
+
+// The chart is read with no plan and with the first, a middle and the last in use, on a wide
+// screen and on a phone, whose text is larger.
+fn expect_readable_chart(tab: BrowserTab) {
+  plans = tab.count(css(".choices button"))
+  for number in [0, 1, (plans + 1) / 2, plans] {
+    if number > 0 { use_plan(tab, number) }
+    for window in [1280, 360] {
+      tab.resize(window, 800)
+      expect tab.texts(css(".rank")) == List.filled_by(plans, at => "{at + 1}")
+      expect clashes(tab) == []
+      for box in tab.bounding_boxes(css("#best-plans text")) {
+        expect box.x >= 0 and box.x + box.width <= F64(window)
+      }
+    }
+  }
+}
+
+test "nothing on a set day's chart covers a number or a label" {
+  set_time_limit(120s)
+  tab = two_going_up()
+  tab.click(each("Last rains", "Small craft", "The convoy", "Giants", "Drought"))
+  show_best_plans(tab)
+  expect_readable_chart(tab)
+}
+
+test "nor on the chart of a day with many plans, whatever its limits" {
+  set_time_limit(120s)
+
+  // Short ships that come ever further apart give 24 plans. A high limit squeezes them together.
+  ships = List.filled_by(20, at => down(at, length: 50, arrives: 60 + 3 * at * at))
+  (water, waiting) = each((0, 0), (1500, 400), (99_999, 400), (1500, 99_999), (99_999, 99_999))
+  tab = open_chart(ships, Cost { water, waiting })
+  expect tab.count(css(".choices button")) == 24
+  expect_readable_chart(tab)
 }
