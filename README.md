@@ -19,7 +19,7 @@ tried in Chromium.
 - The page puts in the empty fills and drains. Get every ship through within the day's **water
   allowance** and its **limit on waiting**.
 - **Ways to save water** offers single moves. **What water buys** searches for whole plans, and
-  charts them beside yours.
+  charts them beside yours. Their numbers stand above the chart, each joined to its point by a line.
 - **Play** runs the day in the two pictures, and the chart of levels under them sets the time.
 - There are five set days. On **Your own day**, enter ships and limits, or have a day made up.
   The page asks before a made-up day replaces one that isn't blank. A ship that's typed but not
@@ -104,6 +104,8 @@ And of plans, advice and days:
 - Bringing back an earlier version of one day, as Undo and Redo do, restores its saved plan, ships and
   limits, and **changes no other day's.** That they pick the open day and the right version is only
   tested.
+- The numbers above the chart of best plans are given places that are a set gap apart, in the order of
+  their points. That the text fits those places, and covers no other label, is only tested.
 - The function by which a made-up day replaces your own is only called once that day was found blank,
   or the person said yes. This claim is in app.stet, and what counts as blank is only tested.
 

@@ -8,9 +8,11 @@ text { fill: var(--muted-foreground); font-size: 12px }
 .allowed { fill: var(--shallows) }
 .limit { fill: var(--primary-text); font-weight: 700 }
 polyline { fill: none; stroke: var(--primary); stroke-dasharray: 3 4 }
-.best { fill: var(--primary) }
-.rank { fill: var(--primary-foreground); font-weight: 700 }
-.own { fill: none; stroke: #d9a441; stroke-width: 4 }
+.best { fill: var(--primary-text) }
+.leader { stroke: var(--primary-text); stroke-opacity: 0.6 }
+.badge { fill: var(--primary) }
+.rank { fill: var(--primary-foreground); font-weight: 700; dominant-baseline: central }
+.own, .own-key { fill: none; stroke: #d9a441; stroke-width: 3 }
 .own-label { fill: var(--foreground); font-weight: 700 }
 
 @media (width < 640px) { text { font-size: 16px } }

@@ -4,6 +4,7 @@ import widgets/toasts
 import ../desk
 import ../rules/day { Day }
 import ../rules/schedule { Cost }
+import ../rules/spacing
 import ../rules/trade_offs { TradeOff }
 import ../words
 
@@ -54,7 +55,10 @@ pub view BestPlans() {
 
 const width = 520
 const height = 200
+const badge_radius = 11
 
+// Plans can cost nearly the same, so nothing is written among the points. Their numbers stand in a
+// row above them, each joined to its own by a line, and the key to the ring is below the axis.
 view Chart(best: [Cost], own: Cost?, budget: Cost) {
   costs = best + [budget, own else budget]
 
@@ -63,9 +67,15 @@ view Chart(best: [Cost], own: Cost?, budget: Cost) {
   most_waiting = (costs.map(it => it.waiting).max() else 0) * 6 / 5 + 1
   scale = Cost { water: most_water, waiting: most_waiting }
   (limit_x, limit_y) = point(budget, scale)
+  points = best.map(it => point(it, scale))
+  badges = spacing.spread(points.map(it => it.0), badge_radius + 1, 2 * badge_radius + 2)
+
+  // The frame grows to hold a long limit on the left, and a long row of numbers on the right.
+  left = max(64, 10 * words.minutes(budget.waiting).size)
+  right = max(width, badges.last() else 0) + badge_radius
 
   <svg
-    viewBox="-64 -16 {width + 74} {height + 42}"
+    viewBox="{-left} -16 {left + right} {height + 72}"
     role="img"
     aria-label="Waiting against water, for each plan"
   >
@@ -75,20 +85,22 @@ view Chart(best: [Cost], own: Cost?, budget: Cost) {
     <text x="-8" y={limit_y + 4} text-anchor="end" class="limit">
       {words.minutes(budget.waiting)}
     </text>
-    <text x={width} y={height + 20} text-anchor="end">"Water"</text>
-    <text x={limit_x} y={height + 20} text-anchor="middle" class="limit">
+    <text x={width} y={height + 48} text-anchor="end">"Water"</text>
+    <text x={limit_x} y={height + 26} text-anchor="middle" class="limit">
       {words.water(budget.water)}
     </text>
-    <polyline points={best.map(it => point(it, scale)).map(((x, y)) => "{x},{y}").join(" ")}/>
-    for at, cost in best key at {
-      (x, y) = point(cost, scale)
-      <circle class="best" cx={x} cy={y} r="9"/>
-      <text class="rank" x={x} y={y + 4} text-anchor="middle">"{at + 1}"</text>
-    }
+    <polyline points={points.map(((x, y)) => "{x},{y}").join(" ")}/>
     if own is some(cost) {
       (x, y) = point(cost, scale)
-      <circle class="own" cx={x} cy={y} r="12"/>
-      <text class="own-label" x={x} y={y - 19} text-anchor="middle">"Your plan"</text>
+      <circle class="own" cx={x} cy={y} r="7"/>
+      <circle class="own-key" cx="8" cy={height + 44} r="7"/>
+      <text class="own-label" x="22" y={height + 48}>"Your plan"</text>
+    }
+    for at, (x, y) in points key at {
+      <line class="leader" x1={badges[at]} y1={badge_radius} x2={x} y2={y}/>
+      <circle class="best" cx={x} cy={y} r="4"/>
+      <circle class="badge" cx={badges[at]} r={badge_radius}/>
+      <text class="rank" x={badges[at]} text-anchor="middle">"{at + 1}"</text>
     }
   </svg>
 }

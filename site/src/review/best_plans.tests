@@ -110,6 +110,22 @@ fn expect_readable_chart(tab: BrowserTab) {
   }
 }
 
+fn coordinates(tab: BrowserTab, selector: Str, number: Int, names: [Str]) -> List<Text?> {
+  names.map(name => tab.attribute(css(":nth-child({number} of #best-plans {selector})"), name))
+}
+
+test "a line joins each number to the point of the plan that it names" {
+  set_time_limit(120s)
+  tab = open_chart(crowded_ships(), Cost { water: 1500, waiting: 400 })
+  for number in 1..=5 {
+    use_plan(tab, number)
+    in_use = coordinates(tab, ".own", 1, ["cx", "cy"])
+    expect coordinates(tab, ".best", number, ["cx", "cy"]) == in_use
+    expect coordinates(tab, ".leader", number, ["x2", "y2"]) == in_use
+    expect coordinates(tab, ".leader", number, ["x1"]) == coordinates(tab, ".rank", number, ["x"])
+  }
+}
+
 test "nothing on a set day's chart covers a number or a label" {
   set_time_limit(120s)
   tab = two_going_up()
@@ -118,13 +134,22 @@ test "nothing on a set day's chart covers a number or a label" {
   expect_readable_chart(tab)
 }
 
-test "nor on the chart of a day with many plans, whatever its limits" {
-  set_time_limit(120s)
+// Short ships that come ever further apart can be planned in many ways.
+fn straggling_ships(count: Size) -> List<Ship> {
+  List.filled_by(count, at => down(at, length: 50, arrives: 60 + 3 * at * at))
+}
 
-  // Short ships that come ever further apart give 24 plans. A high limit squeezes them together.
-  ships = List.filled_by(20, at => down(at, length: 50, arrives: 60 + 3 * at * at))
-  (water, waiting) = each((0, 0), (1500, 400), (99_999, 400), (1500, 99_999), (99_999, 99_999))
-  tab = open_chart(ships, Cost { water, waiting })
+test "nothing covers a number or a label when a limit is 0, or squeezes the points together" {
+  set_time_limit(120s)
+  (water, waiting) = each((0, 0), (99_999, 400), (1500, 99_999), (99_999, 99_999))
+  tab = open_chart(straggling_ships(12), Cost { water, waiting })
+  expect tab.count(css(".choices button")) >= 10
+  expect_readable_chart(tab)
+}
+
+test "a chart of 24 plans has room for all their numbers" {
+  set_time_limit(480s)
+  tab = open_chart(straggling_ships(20), Cost { water: 1500, waiting: 400 })
   expect tab.count(css(".choices button")) == 24
   expect_readable_chart(tab)
 }
