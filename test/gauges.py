@@ -6,13 +6,14 @@ import subprocess
 import sys
 import zlib
 
-LIMITS = [0]
+# Each is a limit and a window's width. The gauges are longest in a window just under 1160 px.
+CASES = [(0, 1280), (1, 1280), (2, 1280), (600, 1280), (99_999, 1280), (0, 1150), (4, 1150)]
 
 # Sets both limits on a blank day of one's own, takes a picture, and prints where the bars are.
 STEPS = (
-    'tab = open_editor(); tab.type("Water allowance (ML)", "{0}"); '
+    'tab = open_editor(); tab.resize({1}, 800); tab.type("Water allowance (ML)", "{0}"); '
     'tab.type("Waiting limit (min)", "{0}"); tab.click("Done"); test_tabs.wait(1s); '
-    'tab.screenshot("gauges-{0}"); tab.bounding_boxes(css("#totals .track"))\n'
+    'tab.screenshot("gauges-{0}-{1}"); tab.bounding_boxes(css("#totals .track"))\n'
 )
 
 
@@ -45,10 +46,10 @@ def read_greens(path):
 # Across its middle, an empty gauge is the panel, a plain bar and the panel, with one thin dark mark.
 def faults(row, left, width, limit):
     mark = left + round(width * limit / max(1, limit + limit // 4))
-    panel, bar = row[left - 12], row[left + width // 2]
+    panel, bar = row[left - 8], row[left + width // 2]
     if min(row[mark - 2 : mark + 2]) > 64:
         yield "has no sharp mark at its limit"
-    for x in range(left - 12, left + width + 12):
+    for x in range(left - 8, left + width + 8):
         is_edge = min(abs(x - left), abs(x - left - width)) <= 1 or abs(x - mark) <= 2
         if not is_edge and row[x] != (bar if left < x < left + width else panel):
             yield f"is smeared at {x - left} px from its left end"
@@ -56,15 +57,16 @@ def faults(row, left, width, limit):
 
 
 found = []
-for limit in LIMITS:
+for limit, window in CASES:
     command = ["stet", "eval", "site/src/day_editor.stet"]
-    run = subprocess.run(command, input=STEPS.format(limit), capture_output=True, text=True)
+    steps = STEPS.format(limit, window)
+    run = subprocess.run(command, input=steps, capture_output=True, text=True)
     bars = re.findall(r"x: ([\d.]+), y: ([\d.]+), width: ([\d.]+)", run.stdout)
     assert len(bars) == 2, run.stdout + run.stderr
-    rows = read_greens(f"tmp/screenshots/gauges-{limit}.png")
+    rows = read_greens(f"tmp/screenshots/gauges-{limit}-{window}.png")
     for name, bar in zip(["water", "waiting"], bars):
         left, top, width = (round(float(figure)) for figure in bar)
         for fault in faults(rows[top + 5], left, width, limit):
-            found.append(f"At 0 of {limit}, the {name} gauge {fault}.")
+            found.append(f"At 0 of {limit} and {window} px, the {name} gauge {fault}.")
 
 sys.exit("\n".join(found) or None)
