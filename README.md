@@ -4,7 +4,7 @@ A planner for a simplified canal lock with two lanes. Each time a chamber drains
 the sea, so the order and pairing of the ships decide both their waiting and the water spent.
 
     stet run --watch    # serves it at http://127.0.0.1:8080, and needs Node 22.15 or later
-    stet test           # some of the tests need Chromium
+    stet test --scripts # some of the tests need Chromium, and test/gauges.py needs Python too
     stet prove
     stet release        # writes the site to site/dist
 
@@ -133,7 +133,7 @@ And of plans, advice and days:
 
 - All that the page draws and does: its figures, words, pictures and charts, dragging, touch, the
   keys, Undo and the editor. On eight full days, the lanes, the log and the totals are read back and
-  compared with a plain model of a lock keeper.
+  compared with a plain model of a lock keeper. A script reads the pixels of the empty gauges.
 - Where the water, gates and ships are while the day plays, and which reason the editor gives for a
   ship that it refuses.
 - Which suggestions follow the first, and that a ride in an empty drain is found when there is one,

@@ -13,13 +13,13 @@ b { color: var(--foreground); font: 700 1.7rem / 1.1 var(--font-heading); font-v
 .over b, small { color: var(--waste) }
 .standing { flex-basis: 100%; color: var(--muted-foreground) }
 
-svg[preserveAspectRatio] { width: 100%; height: 16px; overflow: visible }
+.gauge { width: 100%; height: 16px; overflow: visible }
 rect { transition: width 0.3s, x 0.3s }
 .track { fill: var(--border) }
 .used { fill: var(--lake) }
 #waiting .used { fill: #d9a441 }
 .wasted { fill: var(--waste) }
-line { stroke: var(--foreground); stroke-width: 2; vector-effect: non-scaling-stroke }
+line { stroke: var(--foreground); stroke-width: 2 }
 
 #verdict { display: flex; align-items: center; gap: 8px; color: var(--foreground); font-weight: 600 }
 #verdict.met { padding: 8px 10px; border-radius: var(--radius); background: var(--primary); color: var(--primary-foreground) }

@@ -44,12 +44,16 @@ pub view Totals() {
 // The bar goes a little past the limit, and further if that's overrun.
 view Gauge(used: Int, limit: Int, wasted: Int = 0) {
   full = max(1, max(used, limit + limit / 4))
+  mark = (100.0 * F64(limit) / F64(full)).to_fixed(2)
 
-  <svg viewBox="0 0 {full} 16" preserveAspectRatio="none" aria-hidden="true">
-    <rect class="track" y="3" width={full} height="10"/>
-    <rect class="used" y="3" width={used} height="10"/>
-    <rect class="wasted" y="3" x={used - wasted} width={wasted} height="10"/>
-    <line x1={limit} x2={limit} y2="16"/>
+  // Only the bars are stretched to fit, since Chromium smears a line that's stretched far.
+  <svg class="gauge" aria-hidden="true">
+    <svg viewBox="0 0 {full} 16" preserveAspectRatio="none">
+      <rect class="track" y="3" width={full} height="10"/>
+      <rect class="used" y="3" width={used} height="10"/>
+      <rect class="wasted" y="3" x={used - wasted} width={wasted} height="10"/>
+    </svg>
+    <line x1="{mark}%" x2="{mark}%" y2="16"/>
   </svg>
 }
 

@@ -15,9 +15,13 @@ test "the totals and the gauge count loaded and empty drains alike" {
   expect tab.is_visible("120 ML of it carries no ship")
   expect tab.attribute(css("#water .used"), "width") == "320"
   expect tab.attribute(css("#water .wasted"), "x") == "200"
-  expect tab.attribute(css("#water line"), "x1") == "500"
   expect tab.attribute(css("#waiting .used"), "width") == "20"
-  expect tab.attribute(css("#waiting line"), "x1") == "90"
+
+  // The bars run to 625 ML and 112 minutes, and the marks are at 500 and 90.
+  expect tab.attribute(css("#water .track"), "width") == "625"
+  expect tab.attribute(css("#water line"), "x1") == "80.00%"
+  expect tab.attribute(css("#waiting .track"), "width") == "112"
+  expect tab.attribute(css("#waiting line"), "x1") == "80.36%"
 }
 
 test "a finished plan is judged on its water, and then on its waiting" {
