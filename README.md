@@ -4,7 +4,7 @@ A planner for a simplified canal lock with two lanes. Each time a chamber drains
 the sea, so the order and pairing of the ships decide both their waiting and the water spent.
 
     stet run --watch    # serves it at http://127.0.0.1:8080, and needs Node 22.15 or later
-    stet test --scripts # some of the tests need Chromium, and test/gauges.py needs Python too
+    stet test           # some of the tests need Chromium, and --scripts needs Python too
     stet prove
     stet release        # writes the site to site/dist
 
@@ -145,8 +145,10 @@ And of plans, advice and days:
 ## Stet's parts
 
 The page uses the starter's look, extra/sortable, extra/data_table, extra/undo, icons, and the
-widgets for tabs, dialogs, toasts, tooltips and shortcuts. Stet reads the editor's figures, and the
-page rewords its "This isn't valid." through `notices`, by matching those words. Whole passages are the rows of a sortable
+widgets for tabs, dialogs, toasts, tooltips and shortcuts. Whole passages are the rows of a sortable
 board. Single ships aren't, since a ship can land in a passage as well as between two, so they use
 that package's `dragging` under this page's own markup. The editor's choices are short and plain, so
 they're the browser's selects and not widgets/menus. The charts are drawn by hand in SVG.
+
+Stet reads the editor's figures, and the page rewords its "This isn't valid." through `notices`, by
+matching those words. If Stet changes them, the editor's tests fail.

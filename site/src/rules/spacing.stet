@@ -12,7 +12,8 @@ pub fn spread(points: [Int], from: Int, gap: Size) -> List<Int> {
 
   // A label only leaves its point to make room.
   claim every at, place in result {
-    place >= points[at] and place >= from
+    place >= points[at]
+      and place >= from
       and (place == points[at] or place == if at == 0 { from } else { result[at - 1] + gap })
   }
 
