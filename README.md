@@ -31,6 +31,39 @@ Your own day they cover its ships and limits too. They go back as far as the las
 from another tab. After that, a plan that **Clear** or **Use plan** replaced is gone. A browser
 that's killed can lose its last minute of saves.
 
+## The season
+
+**The season** is the five set days in order, with plans of their own, empty at first. Any of its
+days can be opened. The other six are practice days, and neither they nor the season change the other.
+
+- **Levels carry over.** Last rains opens as usual. Each later day opens with each chamber where the
+  day before's present plan leaves it.
+- **Water carries over.** A day's allowance is the set allowances up to and including its own, less
+  the water counted on the earlier days, but never below 0. Waiting limits don't carry over.
+- **A ship may be held over.** Choose it, planned or not, and press **Hold over**. It leaves its day
+  and its passage, and counts no waiting there. It arrives the next day at 06:00, and waits from then.
+  A hold is refused on Drought, for a ship that came held over, and with three held in the season,
+  and the first of those reasons is given. **Bring back**, on the ship's own day, returns it to the
+  arrivals there at its own time, takes it out of the next day's plan, and frees the hold. Clear and
+  Use plan leave the holds alone.
+- **Changes flow forward at once.** Later days keep their passages, and the rest is worked out again.
+  While an earlier day has ships to plan, a day shows its figures but isn't passed, and its verdict
+  names the earliest such day.
+- **Advice looks ahead.** Previews, suggestions, the search, the log and the replay use the day's
+  levels, ships and allowance as they now stand, and found plans are only offered while those do. A
+  suggestion says by how much it changes the water that the later days' present plans count.
+- **The ledger** has a row for each day, the season's water and the holds left, and draws the water
+  running down. The season is passed once all five days are.
+- **The season has one Undo and Redo.** Each opens the day where its step was made, and restores all
+  that the step changed. A hold or a Bring back is one step.
+
+The ticket leaves these open, so they're choices:
+
+- An earlier day that's fully planned but over a limit doesn't stop a later day from passing. It does
+  stop the season.
+- The ledger lists a held ship in the row of its own day.
+- Any save by another tab ends every Undo and Redo, the season's and the practice days' alike.
+
 ## The lock
 
 | Lane | Chamber | A fill or a drain takes | A drain spends |
