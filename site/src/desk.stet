@@ -9,7 +9,7 @@ import ./rules/salvage
 import ./rules/saved_day { SavedDay }
 import ./rules/saved_desk { Saved, Work }
 import ./rules/schedule { Schedule }
-import ./rules/season { Lesson }
+import ./rules/lessons { Lesson }
 import ./rules/sketch { Sketch }
 
 live store =

@@ -7,7 +7,7 @@ import ./desk
 import ./help { Help }
 import ./rules/made_up_day
 import ./rules/plan { Plan }
-import ./rules/season { Lesson }
+import ./rules/lessons { Lesson }
 import ./words
 
 pub view Masthead() {
@@ -37,7 +37,7 @@ pub view Briefing() {
   var shows_help = false
 
   <div class="briefing">
-    <p>{season.brief(desk.lesson)}</p>
+    <p>{lessons.brief(desk.lesson)}</p>
     <div class="tools">
       if desk.lesson == :own_day { <OwnDayButtons/> }
       <button class="ghost small" disabled={not desk.can_undo} on.click={desk.step_back()}>

@@ -4,7 +4,7 @@ import ./canal { Level, Ship }
 import ./day { Limit, max_ships }
 import ./saved_day { SavedDay }
 import ./schedule { Cost, Opening }
-import ./season { Lesson }
+import ./lessons { Lesson }
 import ./sketch { Sketch }
 
 pub fn plans(saved: Node) -> Map<Text, Sketch> {

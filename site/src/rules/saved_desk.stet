@@ -1,7 +1,7 @@
 // All that's saved in the browser, and each day's share of it.
 import json { Json }
 import ./saved_day { SavedDay }
-import ./season { Lesson }
+import ./lessons { Lesson }
 import ./sketch { Sketch }
 
 // Each day's plan is kept under the day's name.
