@@ -60,6 +60,7 @@ view Gauge(used: Int, limit: Int, wasted: Int = 0) {
 fn describe(verdict: Verdict) -> Text {
   match verdict {
     :no_ships => "No ships are expected."
+    :finish_first(earlier) => "Finish {earlier.title} first."
     :unfinished(left) => "{left.with_noun("ship", "ships")} still to plan."
     :too_much_water(over) => "{words.water(over)} over the allowance."
     :too_much_waiting(over) =>

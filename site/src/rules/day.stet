@@ -1,6 +1,7 @@
 // A day's traffic and targets, and how a plan for it is judged.
 import unicode
 import ./canal { Ship }
+import ./lessons { Lesson }
 import ./passage
 import ./plan { Plan }
 import ./reckoning
@@ -121,8 +122,10 @@ pub fn Day.remove(edit self, id: Int) {
   @ships.retain(ship => ship.id != id)
 }
 
+// Only a day of the season can be told to finish another first.
 pub type Verdict =
   | no_ships
+  | finish_first(earlier: Lesson)
   | unfinished(left: Int)
   | too_much_water(over: Int)
   | too_much_waiting(over: Int)
@@ -148,6 +151,7 @@ pub fn Day.judge(self, plan: Plan) -> Verdict {
   // A day that isn't passed is given a true reason, with the right amount.
   claim match result {
     :no_ships => @ships.size == 0
+    :finish_first(_) => false
     :unfinished(count) => 0 < count and count == @unplanned(plan).size
     :too_much_water(excess) => 0 < excess and excess == water - @budget.water
     :too_much_waiting(excess) =>

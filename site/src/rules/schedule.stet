@@ -75,6 +75,11 @@ pub fn Schedule.water_left(self) -> Int {
   })
 }
 
+// Where the plan leaves each chamber.
+pub fn Schedule.closing(self) -> Opening {
+  Opening { narrow: level_after(@opening.narrow, @narrow), wide: level_after(@opening.wide, @wide) }
+}
+
 pub fn Schedule.cost(self) -> Cost {
   // Each fall of the water counts once, whatever the chamber holds, and nothing else counts.
   claim result.water == 120 * falls(@narrow) + 200 * falls(@wide)
