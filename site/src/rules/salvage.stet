@@ -3,6 +3,7 @@ import json { Node }
 import ./canal { Level, Ship }
 import ./day { Limit, max_ships }
 import ./saved_day { SavedDay }
+import ./saved_season { SavedSeason }
 import ./schedule { Cost, Opening }
 import ./lessons { Lesson }
 import ./sketch { Sketch }
@@ -31,6 +32,20 @@ pub fn own_day(saved: Node) -> SavedDay {
       waiting: limit(budget.at("waiting")) else blank.budget.waiting,
     },
   }
+}
+
+// A plan that can't be read is empty, so that the later ones keep their days.
+pub fn season(saved: Node) -> SavedSeason {
+  var found = SavedSeason { plans: [], held: [], is_salvaged: true }
+  for item in saved.at("plans").as_list() else json.no_items {
+    found.plans.push(item.decode<Sketch>() catch _ { Sketch {} })
+  }
+
+  for item in saved.at("held").as_list() else json.no_items {
+    if item.as_int() is some(id) { found.held.push(id) }
+  }
+
+  found
 }
 
 fn ships(saved: Node) -> List<Ship> {
