@@ -51,7 +51,7 @@ h2 { margin: 0; font: 700 1.15rem / 1.3 var(--font-heading) }
 .review :is(th, td) { height: auto; padding-block: 4px }
 
 @media (width < 1160px) {
-  html { scroll-padding-block: 11rem 9rem }
+  html { scroll-padding-block: 12.5rem 9rem }
   .board { display: flex; flex-wrap: wrap }
   .ledger { display: contents }
   .totals { position: sticky; top: 0; z-index: 4; flex: 100%; order: -1 }

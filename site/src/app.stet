@@ -11,7 +11,7 @@ import ./desk
 import ./keys
 import ./ledger/advice { Advice }
 import ./ledger/totals { Totals }
-import ./masthead { Briefing, Losses, Masthead }
+import ./masthead { Briefing, Losses, Masthead, SeasonDays }
 import ./replay/lock_picture { LockPicture }
 import ./replay/timeline { Timeline }
 import ./review/best_plans { BestPlans }
@@ -34,21 +34,12 @@ view Page() {
     <Masthead/>
     <main>
       <tabs.Panel id="days" class="day">
-        <Briefing/>
-        <Losses/>
-        <RefusedFigures/>
-        <section class="replay" aria-label="The day at the lock">
-          <div class="pictures" style.--dryness="{min(100, Int(desk.lesson) * 25)}%">
-            for lane in Lane.all { <LockPicture lane={lane}/> }
-          </div>
-          <Timeline/>
-        </section>
-        <div class="board">
-          <Arrivals/>
-          <Lanes/>
-          <aside class="ledger"><Totals/><Advice/></aside>
-        </div>
-        <div class="review"><ShipLog/><BestPlans/></div>
+        if desk.is_in_season {
+          <SeasonDays/>
+          <tabs.Panel id="season-days" class="day"><OpenDay/></tabs.Panel>
+        } else {
+          <OpenDay/>
+        }
       </tabs.Panel>
     </main>
     <CarriedShip/>
@@ -56,4 +47,22 @@ view Page() {
     <toasts.ToastList/>
     <tooltips.Tooltips/>
   </div>
+}
+
+view OpenDay() {
+  <Briefing/>
+  <Losses/>
+  <RefusedFigures/>
+  <section class="replay" aria-label="The day at the lock">
+    <div class="pictures" style.--dryness="{min(100, Int(desk.lesson) * 25)}%">
+      for lane in Lane.all { <LockPicture lane={lane}/> }
+    </div>
+    <Timeline/>
+  </section>
+  <div class="board">
+    <Arrivals/>
+    <Lanes/>
+    <aside class="ledger"><Totals/><Advice/></aside>
+  </div>
+  <div class="review"><ShipLog/><BestPlans/></div>
 }

@@ -3,12 +3,15 @@ import icons { Icon }
 import widgets/dialog
 import widgets/tabs
 import ./day_editor { DayEditor }
-import ./desk
+import ./desk { Choice }
 import ./help { Help }
+import ./rules/fleet { all_days, day_count, lesson_on }
 import ./rules/made_up_day
 import ./rules/plan { Plan }
 import ./rules/lessons { Lesson }
 import ./words
+
+const choices: List<Choice> = Lesson.all.map(lesson => Choice.practice(lesson)) + [Choice.season]
 
 pub view Masthead() {
   <header class="masthead">
@@ -17,27 +20,62 @@ pub view Masthead() {
       id="days"
       class="days"
       aria-label="Days"
-      items={Lesson.all}
-      selected={desk.lesson}
+      items={choices}
+      selected={desk.choice}
       on.select={desk.open(value)}
     >
-      view label(lesson) {
-        {lesson.title}
-        if desk.passed.has(lesson) {
-          <span class="passed" role="img" aria-label="passed">
-            <Icon name={icons.circle_check}/>
-          </span>
+      view label(choice) {
+        match choice {
+          :practice(lesson) => {
+            {lesson.title}
+            if desk.passed.has(lesson) { <Tick/> }
+          }
+          :season => {
+            "The season"
+            if desk.water_to_spare is not none { <Tick/> }
+          }
         }
       }
     </tabs.Tabs>
   </header>
 }
 
+pub view SeasonDays() {
+  <tabs.Tabs
+    id="season-days"
+    class="days season-days"
+    aria-label="Days of the season"
+    items={all_days}
+    selected={desk.season_day}
+    on.select={desk.open_in_season(value)}
+  >
+    view label(index) {
+      "{index + 1}. {lesson_on(index).title}"
+      if desk.passed_in_season.has(index) { <Tick/> }
+    }
+  </tabs.Tabs>
+}
+
+view Tick() {
+  <span class="passed" role="img" aria-label="passed"><Icon name={icons.circle_check}/></span>
+}
+
+// Says whether the open day is the season's or for practice, since they have the same titles.
+pub view Whereabouts() {
+  <span class="whereabouts" class.in-season={desk.is_in_season}>
+    if desk.is_in_season {
+      "The season, day {desk.season_day + 1} of {day_count}: {desk.lesson.title}"
+    } else {
+      "Practice day: {desk.lesson.title}"
+    }
+  </span>
+}
+
 pub view Briefing() {
   var shows_help = false
 
   <div class="briefing">
-    <p>{lessons.brief(desk.lesson)}</p>
+    <div class="brief"><Whereabouts/><p>{lessons.brief(desk.lesson)}</p></div>
     <div class="tools">
       if desk.lesson == :own_day { <OwnDayButtons/> }
       <button class="ghost small" disabled={not desk.can_undo} on.click={desk.step_back()}>
@@ -63,6 +101,11 @@ pub view Losses() {
     <p class="alert warning" role="alert">
       "What this browser had saved couldn't all be read. Check your plans, and your own day's "
       "ships and limits."
+    </p>
+  }
+  if desk.is_in_season and desk.is_season_damaged {
+    <p class="alert warning" role="alert">
+      "What this browser had saved of the season couldn't all be read. Check its plans and holds."
     </p>
   }
   if desk.lesson == :own_day and not desk.left_out_of_own_day.is_empty() {

@@ -5,7 +5,9 @@ import ./rules/canal { Meters, Ship }
 import ./rules/helpers { plan_of, up }
 import ./rules/plan { Plan }
 import ./rules/saved_day { SavedDay }
+import ./rules/saved_season { SavedSeason }
 import ./rules/schedule { Cost, Opening }
+import ./rules/season { Season }
 import ./rules/sketch { Sketch }
 
 // A first visit has Marigold and then Osprey going up the narrow lane.
@@ -70,4 +72,42 @@ pub fn finish_first_day(tab: BrowserTab) {
   put(tab, "Atlas", "last in the wide lane")
   put(tab, "Wren", "last in the narrow lane")
   put(tab, "Juniper", "with Wren in the narrow lane")
+}
+
+// Plans a lane from words such as "Marigold, Wren + Juniper".
+pub fn plan_lane(tab: BrowserTab, lane: Str, passages: Str) {
+  for passage in passages.split_text(", ") {
+    names = passage.split_text(" + ").list()
+    for at, name in names {
+      partners = if at < 2 { names[0] } else { "{names[0]} and {names[1]}" }
+      put(tab, name, "{if at == 0 { "last" } else { "with {partners}" }} in the {lane} lane")
+    }
+  }
+}
+
+pub fn open_season(season: Season) -> BrowserTab {
+  tab = open_blank_tab()
+  tab.store(:local, "season", json.encode(SavedSeason(season)))
+  tab.visit("/")
+  go_to(tab, "The season")
+  tab
+}
+
+// Opens a practice day, or the season where it was left.
+pub fn go_to(tab: BrowserTab, title: Str) {
+  tab.click(css("[aria-label=Days] [role=tab]", text: title))
+}
+
+// The days are numbered from 1, as they are on the page.
+pub fn go_to_day(tab: BrowserTab, number: Int) {
+  tab.click(css(".season-days [role=tab]:nth-of-type({number})"))
+}
+
+pub fn whereabouts(tab: BrowserTab) -> Text { tab.texts(css(".briefing .whereabouts")).join("") }
+
+// The levels at which the narrow and the wide lane open, such as "sea, lake".
+pub fn opening_levels(tab: BrowserTab) -> Text {
+  tab.texts(css(".lane .column-head p"))
+    .filter_map(it => it.cut_text("opens at ").1?.strip_suffix(" level"))
+    .join(", ")
 }

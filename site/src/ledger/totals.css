@@ -6,6 +6,7 @@
   border-radius: 12px;
   background: var(--card);
 }
+header { display: flex }
 .total { display: flex; flex-wrap: wrap; align-content: start; align-items: baseline; justify-content: space-between }
 h2 { font-size: 1rem }
 p { margin: 0; color: var(--muted-foreground) }
@@ -29,6 +30,6 @@ line { stroke: var(--foreground); stroke-width: 2 }
   h2 { flex-basis: 5.5rem; font-size: 0.9rem }
   b { font-size: 1.2rem }
   small { font-size: 0.7rem }
-  #verdict, button { grid-column: 1 / -1 }
+  header, #verdict, button { grid-column: 1 / -1 }
 }
 @media (width < 640px) { h2 { flex-basis: 100% } }

@@ -1,6 +1,7 @@
 // The water and the waiting so far, against the day's budget.
 import icons { Icon }
 import ../desk
+import ../masthead { Whereabouts }
 import ../rules/day { Verdict }
 import ../words
 
@@ -8,9 +9,9 @@ pub view Totals() {
   live budget = desk.day.budget
   live wasted = desk.schedule.wasted_water()
   live standing = desk.schedule.water_left()
-  live verdict = desk.day.judge(desk.plan)
 
   <section id="totals" class="totals" aria-label="Totals">
+    <header><Whereabouts/></header>
     <div id="water" class="total" class.over={desk.cost.water > @budget.water}>
       <h2>"Lake water"</h2>
       <p><b>{desk.cost.water.with_commas()}</b>" of {words.water(@budget.water)}"</p>
@@ -29,12 +30,12 @@ pub view Totals() {
       <p><b>{desk.cost.waiting.with_commas()}</b>" of {words.minutes(@budget.waiting)}"</p>
       <Gauge used={desk.cost.waiting} limit={@budget.waiting}/>
     </div>
-    <p id="verdict" role="status" class.met={@verdict == :met}>
-      if @verdict == :met { <Icon name={icons.circle_check}/> }
-      {describe(@verdict)}
+    <p id="verdict" role="status" class.met={desk.verdict == :met}>
+      if desk.verdict == :met { <Icon name={icons.circle_check}/> }
+      {describe(desk.verdict)}
     </p>
-    if @verdict == :met and desk.lesson.next() is some(next) {
-      <button on.click={desk.open(next)}>
+    if desk.verdict == :met and desk.next_lesson is some(next) {
+      <button on.click={desk.open_next_day()}>
         "Next day: {next.title}"<Icon name={icons.arrow_right}/>
       </button>
     }

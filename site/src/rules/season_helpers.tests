@@ -46,7 +46,12 @@ pub data Step { day: DayIndex, pick: u8, deed: Deed }
 
 // A step that's refused changes nothing.
 pub fn take_step(edit current: Season, step: Step) {
-  ships = if step.deed == :bring_back { current.held_from(step.day) } else { current.ships(step.day) }
+  ships = if step.deed == :bring_back {
+    current.held_from(step.day)
+  } else {
+    current.ships(step.day)
+  }
+
   if ships.is_empty() { return }
   ship = ships[Int(step.pick) % ships.size]
   var plan = copy current.plans[step.day]
