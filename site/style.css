@@ -52,6 +52,7 @@ h2 { margin: 0; font: 700 1.15rem / 1.3 var(--font-heading) }
 
 @media (width < 1160px) {
   html { scroll-padding-block: 12.5rem 9rem }
+  html:has(#hold-over, #held-ships) { scroll-padding-bottom: 15rem }
   .board { display: flex; flex-wrap: wrap }
   .ledger { display: contents }
   .totals { position: sticky; top: 0; z-index: 4; flex: 100%; order: -1 }

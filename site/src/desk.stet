@@ -3,6 +3,7 @@
 import json
 import storage
 import extra/undo { History }
+import ./rules/canal { Ship }
 import ./rules/carry_over
 import ./rules/day { Day }
 import ./rules/fleet { DayIndex, all_days, lesson_on }
@@ -178,6 +179,13 @@ fn record_step(changing: Lesson) {
   before = @store.value.work_on(changing)
   @histories.get_or_insert(changing, History.new()).record(before)
 }
+
+pub fn hold_over(ship: Ship) {
+  index = @season_day
+  change_season(it => it.hold(index, ship))
+}
+
+pub fn bring_ship_back(ship: Ship) { change_season(it => it.bring_back(ship)) }
 
 // A change that fails saves nothing, and isn't a step.
 fn change_season<E>(make_change: pure fn(edit Season) fails E) fails E {

@@ -111,3 +111,8 @@ pub fn opening_levels(tab: BrowserTab) -> Text {
     .filter_map(it => it.cut_text("opens at ").1?.strip_suffix(" level"))
     .join(", ")
 }
+
+pub fn hold_over(tab: BrowserTab, name: Str) {
+  tab.click(ship(name))
+  tab.click("Hold over")
+}

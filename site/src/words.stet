@@ -3,6 +3,7 @@ import ./rules/canal { Lane, Level, Ship, TimeOfDay }
 import ./rules/passage { Refusal }
 import ./rules/plan { Plan, Spot }
 import ./rules/schedule { Cost }
+import ./rules/season { HoldRefusal, max_holds }
 
 const minutes_in_day = 24 * 60
 
@@ -61,6 +62,17 @@ pub fn refusal(reason: Refusal, lane: Lane) -> Text {
     :too_long(excess) => "Too long by {excess} m"
   }
 }
+
+pub fn hold_refusal(reason: HoldRefusal) -> Text {
+  match reason {
+    :not_due => "No longer on this day"
+    :season_ends => "The season ends today"
+    :already_held => "Already held over once"
+    :none_left => "All {max_holds} holds are used"
+  }
+}
+
+pub fn holds_left(count: Int) -> Text { "{count.with_noun("hold", "holds")} left" }
 
 expect clock(365) == "06:05" and clock(1439) == "23:59" and clock(1440) == "00:00 +1d"
 expect change(Cost { water: -1200, waiting: 0 }) == "−1,200 ML, +0 min"

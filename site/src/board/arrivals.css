@@ -3,6 +3,7 @@ ul { display: grid; gap: 6px; margin: 6px -4px 2px; padding: 4px; overflow: auto
 li { margin: 0 }
 
 .arrival {
+  position: relative;
   display: grid;
   grid-template-columns: 1fr auto;
   gap: 0 6px;
@@ -19,6 +20,7 @@ li { margin: 0 }
 time { justify-self: end; font-variant-numeric: tabular-nums }
 small { color: var(--muted-foreground); font-size: 0.75rem }
 .picture { grid-column: 1 / -1; margin: 0 0 2px }
+.mark { position: absolute; top: 26px; right: 10px }
 .way { display: flex; align-items: center; justify-self: end; color: var(--way); font-weight: 600 }
 
 .tray {

@@ -3,6 +3,7 @@ import icons { Icon }
 import ../desk
 import ../rules/canal { Ship }
 import ../rules/passage
+import ../season/holds { HeldMark, HeldShips, HoldOver }
 import ../ship_shape { ShipPicture }
 import ../words
 import ./drag
@@ -36,6 +37,8 @@ pub view Arrivals() {
       } else if @ships.is_empty() {
         <p class="tray">"No ship is left to plan."</p>
       }
+      <HoldOver/>
+      <HeldShips/>
     </div>
   </section>
 }
@@ -45,6 +48,7 @@ view Arrival(ship: Ship) {
     <strong>{ship.name}</strong>
     <time>{words.clock(ship.arrives)}</time>
     <span class="picture" style.width="{ship.length / 4}%"><ShipPicture ship={ship}/></span>
+    <HeldMark ship={ship} class="mark"/>
     <small>
       "{ship.length} × {ship.beam} m"
       if not passage.fits_alone(ship, :narrow) { ", wide only" }

@@ -56,6 +56,16 @@ pub fn send_back() {
   let_go()
 }
 
+pub fn hold_over() {
+  ship = @held else return
+  desk.hold_over(ship) catch reason {
+    toasts.show("{ship.name} can't be held over. {words.hold_refusal(reason)}.")
+    return
+  }
+
+  let_go()
+}
+
 fn plan_with(ships: [Ship], spot: Spot) -> Plan {
   var moved = desk.plan
   moved.place(ships, spot)

@@ -67,8 +67,9 @@
 .chamber::before { content: "" }
 .from-sea .chamber { flex-direction: row-reverse }
 
-.aboard { container-type: inline-size; display: block; flex: none; padding: 0 0 4px; font-size: 0.75rem; line-height: 1.25; text-align: center }
+.aboard { position: relative; container-type: inline-size; display: block; flex: none; padding: 0 0 4px; font-size: 0.75rem; line-height: 1.25; text-align: center }
 .picture { display: flex; align-items: end; height: 48px }
+.mark { position: absolute; top: 0; left: 50%; translate: -50% }
 /* A length that doesn't fit wraps out of sight, since half of a number would mislead. */
 .name { display: flex; flex-wrap: wrap; justify-content: center; gap: 0 0.3em; height: 1.25em; overflow: hidden }
 .name strong { display: block; overflow: hidden; text-overflow: ellipsis; white-space: nowrap }

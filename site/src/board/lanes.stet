@@ -7,6 +7,7 @@ import ../rules/day { min_length }
 import ../rules/lockages { Lockage, Turn }
 import ../rules/passage { Passage }
 import ../rules/plan { Spot }
+import ../season/holds { HeldMark }
 import ../ship_shape { ShipPicture }
 import ../words
 import ./hand
@@ -110,6 +111,7 @@ view Chamber(passage: Passage, starts: Int) {
         style.width="{F64(ship.length) * percent_per_meter}%"
       >
         <span class="picture"><ShipPicture ship={ship}/></span>
+        <HeldMark ship={ship} class="mark"/>
         <span class="name"><strong>{ship.name}</strong>" {ship.length} m"</span>
         <small>
           if starts == ship.arrives {

@@ -54,7 +54,7 @@ pub fn keep_focus_on(ship: Ship, click: PointerEvent) {
 
 // A shortcut lets go of the ship or changes the plan, and either takes the spots away.
 pub fn return_focus_to_ship() {
-  if hand.held is some(ship) and page.exists(":is(.spot, .send-back):focus") {
+  if hand.held is some(ship) and page.exists(":is(.spot, .send-back, #hold-over):focus") {
     Window.focus("ship-{ship.id}")
   }
 }
