@@ -14,4 +14,5 @@ article {
 article p { grid-column: 1 / -1 }
 b { display: block; color: var(--primary-text) }
 .later { grid-column: 1 / -1; color: var(--waste); font-size: 0.8rem }
+.less { color: var(--primary-text) }
 .hint { padding-left: 10px; border-left: 3px solid var(--lake) }

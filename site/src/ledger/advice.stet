@@ -1,5 +1,6 @@
 // Offers the moves that would save water.
 import ../desk
+import ../rules/carry_over
 import ../rules/suggestions { Suggestion }
 import ../words
 
@@ -40,9 +41,20 @@ pub view Advice() {
             "Leaves {words.water(suggestion.more_left)} more in the chambers, to drain later"
           </div>
         }
+        if desk.is_in_season { <LaterDays suggestion={suggestion}/> }
       </article>
     }
   </section>
+}
+
+view LaterDays(suggestion: Suggestion) {
+  more = carry_over.more_spent_later(desk.season, desk.season_day, suggestion.plan)
+
+  if more != 0 {
+    <div class="later" class.less={more < 0}>
+      "Later days spend {words.water(more.abs())} {if more > 0 { "more" } else { "less" }}"
+    </div>
+  }
 }
 
 fn describe(suggestion: Suggestion) -> Text {

@@ -1,9 +1,12 @@
-import test_tabs { css }
+import test_tabs { BrowserTab, css }
 import ../rules/canal { Level, Ship }
 import ../rules/helpers { down, keepers_intake, keepers_totals, plan_from_seed, plan_of, up }
 import ../rules/schedule { Opening }
+import ../rules/season { Season }
+import ../rules/season_helpers { passing_season, sketch_of }
 import ../steps {
-  alder_and_birch, left_in_chambers, open_plan, put, ships_in, totals, two_going_up,
+  alder_and_birch, go_to_day, open_season, plan_lane, left_in_chambers, open_plan, put, ships_in,
+  totals, two_going_up,
 }
 
 with test_tabs
@@ -115,4 +118,46 @@ test "each suggestion owns up to any of its saving that the lake doesn't see" {
 
   // The plans give moves that leave more, the same and less.
   expect rises.any(it => it > 0) and rises.has(0) and rises.any(it => it < 0)
+}
+
+fn advice(tab: BrowserTab) -> List<Text> { tab.texts(css("#advice article > :not(button)")) }
+
+test "in the season, a suggestion says what it costs the later days" {
+  set_time_limit(120s)
+  tab = open_season(passing_season())
+  go_to_day(tab, 2)
+  tab.click("Clear")
+  plan_lane(tab, "narrow", "Tamarind, Sorrel")
+  expect advice(tab) == [
+    "Put Tamarind last in the wide lane",
+    "Saves 120 ML and 25 min of waiting",
+    "Leaves 200 ML more in the chambers, to drain later",
+    "Later days spend 200 ML more",
+  ]
+
+  tab.click("Apply: Put Tamarind last in the wide lane")
+  go_to_day(tab, 3)
+  expect totals(tab)[0] == "760 of 1,060 ML"
+}
+
+test "what later days spend is reckoned past days with no plan, and left unsaid if it's the same" {
+  set_time_limit(120s)
+
+  // The move empties the narrow chamber and leaves the wide one full, until Giants.
+  (narrow, wide, said) = each<(Text, Text, List<Text>)>(
+    ("Kestrel", "", ["Later days spend 120 ML less"]),
+    ("Kestrel", "Leviathan", ["Later days spend 80 ML more"]),
+    ("Saffron", "Goliath", []),
+  )
+
+  var season = Season()
+  season.set_plan(0, sketch_of("Marigold", "Calypso"))
+  season.set_plan(3, sketch_of(narrow, wide))
+  lines = open_season(season).texts(css("#advice article:first-of-type > :not(button)"))
+  expect lines[..3] == [
+    "Put Calypso last in the narrow lane",
+    "Saves 80 ML with no more waiting",
+    "Leaves 80 ML more in the chambers, to drain later",
+  ]
+  expect lines[3..] == said
 }

@@ -4,7 +4,8 @@ import ../rules/helpers { down, up }
 import ../rules/plan { Plan }
 import ../rules/saved_day { SavedDay }
 import ../rules/schedule { Opening }
-import ../steps { open_saved_day, totals, two_going_up }
+import ../rules/season_helpers { passing_season }
+import ../steps { go_to_day, hold_over, open_saved_day, open_season, put, totals, two_going_up }
 
 with test_tabs
 
@@ -152,4 +153,26 @@ test "a chart of 24 plans has room for all their numbers" {
   tab = open_chart(straggling_ships(20), Cost { water: 1500, waiting: 400 })
   expect tab.count(css(".choices button")) == 24
   expect_readable_chart(tab)
+}
+
+test "in the season, found plans cost what they say, and go once an earlier day changes this one" {
+  set_time_limit(120s)
+  tab = open_season(passing_season())
+  go_to_day(tab, 2)
+  show_best_plans(tab)
+  use_plan(tab, 1)
+  (water, waiting) = (tab.texts(css("#water b"))[0], tab.texts(css("#waiting b"))[0])
+  expect tab.texts(css(".choices button"))[0] == "Use plan 1: {water} ML, {waiting} min"
+  expect tab.texts(css("#best-plans .limit")) == ["120 min", "410 ML"]
+
+  // These change just the allowance, just the ships, and just the levels.
+  go_to_day(tab, 1)
+  match each(0..3) {
+    0 => put(tab, "Juniper", "last in the narrow lane")
+    1 => hold_over(tab, "Wren")
+    else => put(tab, "Osprey", "last in the narrow lane")
+  }
+
+  go_to_day(tab, 2)
+  expect tab.count(css(".choices button")) == 0 and tab.is_enabled("Show the best plans")
 }

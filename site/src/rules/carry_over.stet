@@ -4,6 +4,7 @@ import ./fleet { DayIndex, all_days, day_count, last_day, lesson_on }
 import ./plan { Plan }
 import ./schedule { Cost, Opening, Schedule }
 import ./season { Season }
+import ./sketch { Sketch }
 
 pub fn opening(season: Season, index: DayIndex) -> Opening {
   if index == 0 {
@@ -56,6 +57,17 @@ pub fn verdict(season: Season, index: DayIndex) -> Verdict {
   }
 
   day_in(season, index).judge(season.plans[index])
+}
+
+// How much more water the later days' present plans would count, if this day had another plan.
+pub fn more_spent_later(season: Season, index: DayIndex, plan: Plan) -> Int {
+  var changed = copy season
+  changed.set_plan(index, Sketch(plan))
+  counted_after(changed, index) - counted_after(season, index)
+}
+
+fn counted_after(season: Season, index: DayIndex) -> Int {
+  counted(season, day_count) - counted(season, index + 1)
 }
 
 // This is none until the season is passed.
