@@ -17,6 +17,7 @@ import ./replay/timeline { Timeline }
 import ./review/best_plans { BestPlans }
 import ./review/ship_log { ShipLog }
 import ./rules/canal { Lane }
+import ./season/ledger { SeasonLedger }
 
 // Undo doesn't outlast a reload, so a day of one's own is only replaced if it's blank, or by
 // consent.
@@ -64,5 +65,6 @@ view OpenDay() {
     <Lanes/>
     <aside class="ledger"><Totals/><Advice/></aside>
   </div>
+  if desk.is_in_season { <SeasonLedger/> }
   <div class="review"><ShipLog/><BestPlans/></div>
 }
