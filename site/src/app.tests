@@ -1,5 +1,6 @@
 import test_tabs { css, open_tab }
-import ./steps { finish_first_day, totals, two_going_up }
+import ./rules/season_helpers { passing_season }
+import ./steps { finish_first_day, open_season, totals, two_going_up }
 
 with test_tabs
 
@@ -16,10 +17,17 @@ test "random use never makes the page panic" {
   open_tab("/").run_random_steps(80)
 }
 
+test "random use of the season never makes the page panic" {
+  set_time_limit(120s)
+  open_season(passing_season()).run_random_steps(40)
+}
+
 test "the help gives each lane's figures" {
   tab = open_tab("/")
   tab.click("How it works")
   expect tab.is_visible("The wide lane fills or drains in 20 min, and a drain spends 200 ML.")
+  expect tab.is_visible("Each chamber opens where the day before's plan leaves it.")
+  expect tab.has_text(css("dialog"), "at 06:00, and waits from then. The season has 3 holds.")
   tab.click("Close")
   expect tab.count(css("dialog")) == 0
 }

@@ -3,6 +3,8 @@ import widgets/dialog
 import widgets/shortcuts
 import ./keys
 import ./rules/canal { Lane, end_clearance, lift, sailing_minutes, side_clearance }
+import ./rules/fleet
+import ./rules/season { max_holds }
 import ./words
 
 pub view Help(on.close) {
@@ -44,6 +46,29 @@ pub view Help(on.close) {
       "ship and then its place, by clicking or with Tab and Enter. A passage's dotted handle moves "
       "all of it."
     </p>
+    <h3>"The season"</h3>
+    <p>
+      "A practice day starts afresh. The season is the five set days in order, with plans of their "
+      "own, and each inherits the day before. Pass all five to pass it."
+    </p>
+    <ul>
+      <li>"Each chamber opens where the day before's plan leaves it."</li>
+      <li>
+        "A day's allowance is the set allowances so far, less the water that the earlier days count, "
+        "but never below 0. Waiting limits don't carry over."
+      </li>
+      <li>
+        "Choose a ship and press Hold over, and it arrives the next day at "
+        "{words.clock(fleet.morning)}, and waits from then. The season has {max_holds} holds. A ship "
+        "can't be held twice, or on Drought. Bring back, on its own day, frees the hold."
+      </li>
+      <li>
+        "A change reaches the later days at once. They keep their passages, but none is passed while "
+        "an earlier day has ships to plan. A suggestion says if they'd spend more or less."
+      </li>
+      <li>"The ledger, under the lanes, has every day's figures and the season's water."</li>
+      <li>"One Undo and Redo cover the season, and open the day where the step was made."</li>
+    </ul>
     <shortcuts.Sheet commands={keys.commands}/>
   </dialog.Dialog>
 }

@@ -1,9 +1,10 @@
+import random
 import test_tabs { BrowserTab, css, open_tab, role, wait }
 import ../rules/season { Season }
 import ../rules/season_helpers { passing_plans, passing_season }
 import ../steps {
-  arrivals, go_to, go_to_day, left_in_chambers, open_season, opening_levels, plan_lane, put, ship,
-  ships_in, totals, two_going_up, whereabouts,
+  arrivals, go_to, go_to_day, hold_over, left_in_chambers, open_season, opening_levels, plan_lane,
+  put, ship, ships_in, totals, two_going_up, whereabouts,
 }
 
 with test_tabs
@@ -160,4 +161,51 @@ test "a phone shows every day's tab, and what kind of day is open even far down 
   expect tab.bounding_box(css("h1")).y < -740.0 and 0.0 <= tab.bounding_box(label).y < 100.0
   go_to(tab, "Giants")
   expect tab.texts(label) == ["Practice day: Giants"] and whereabouts(tab) == "Practice day: Giants"
+}
+
+// The season as a step left it, and the day that was open for that step.
+data Version { saved: Text?, day: Text }
+
+// Each run opens a browser, so there are just a few, from seeds.
+test "in any order of work, Undo and Redo step through the season's versions, each on its day" {
+  set_time_limit(120s)
+  var dice = random.new(each(0..3))
+  tab = open_season(passing_season())
+  var versions: List<Version> = [Version { saved: tab.stored(:local, "season"), day: "" }], at = 0
+  for _ in 0..30 {
+    go_to_day(tab, 1 + dice.below(5))
+    var showing = whereabouts(tab)
+    names = tab.texts(css(".ship strong"))
+    name = names[dice.below(names.size)]
+    deed = dice.below(8)
+    match deed {
+      0 | 1 => {
+        tab.press("ctrl+z")
+        if at > 0 { (showing, at) = (versions[at].day, at - 1) }
+      }
+      2 | 3 => {
+        tab.press("ctrl+shift+z")
+        if at + 1 < versions.size { (showing, at) = (versions[at + 1].day, at + 1) }
+      }
+      4 => put(tab, name, "last in the wide lane")
+      5 if tab.is_enabled("Clear") => tab.click("Clear")
+      6 if tab.texts(css("#held-ships b")).first() is some(held) => tab.click("Bring back {held}")
+      else => {
+        hold_over(tab, name)
+        tab.press("escape")
+      }
+    }
+
+    saved = tab.stored(:local, "season")
+    if deed >= 4 and saved != versions[at].saved {
+      at += 1
+      versions.truncate(at)
+      versions.push(Version { saved, day: showing })
+    }
+
+    expect saved == versions[at].saved and whereabouts(tab) == showing
+    expect tab.is_enabled("Undo") == (at > 0) and tab.is_enabled("Redo") == (at + 1 < versions.size)
+  }
+
+  expect tab.stored(:local, "desk") is none
 }
