@@ -29,7 +29,9 @@ fn signed(number: Int) -> Text {
   "{if number < 0 { "−" } else { "+" }}{number.abs().with_commas()}"
 }
 
-pub fn figure(number: Int) -> Text { if number < 0 { signed(number) } else { number.with_commas() } }
+pub fn figure(number: Int) -> Text {
+  if number < 0 { signed(number) } else { number.with_commas() }
+}
 
 pub fn names(ships: [Ship]) -> Text {
   all = ships.map(ship => ship.name)

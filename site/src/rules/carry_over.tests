@@ -23,7 +23,7 @@ test "the season is passed just when all five days are" {
   expect water_to_spare(season) is none
 }
 
-test "any three ships can be held over to one day" {
+test "the next day has room for each ship, along with two more" {
   index: DayIndex = each(0..last_day)
   ships = Season().ships(index)
   for first in 0..ships.size {

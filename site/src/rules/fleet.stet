@@ -22,11 +22,40 @@ pub const all_ships: List<Ship> = all_days.flat_map(day => {
   lesson_on(day).day().ships.map(ship => Ship { ..ship, id: 100 * (day + 1) + ship.id })
 })
 
+claim all_ships.size == 48
+claim every ship in all_ships { 0 <= own_day(ship.id) < 5 }
+claim every ship in all_ships { all_ships.count(it => it.id == ship.id) == 1 }
+
 pub fn own_day(id: Int) -> Int { id / 100 - 1 }
 
 // `held` has the ids of the ships that are held over.
 pub fn due_on(day: DayIndex, held: [Int]) -> List<Ship> {
+  claim every ship in result { is_due(ship, day, held.has(ship.id)) }
+  claim every ship: Ship {
+    if is_due(ship, day, held.has(ship.id)) { result.has(ship) }
+  }
+
+  claim every ship in all_ships {
+    result.count(it => it.id == ship.id) == Int(day == own_day(ship.id) + Int(held.has(ship.id)))
+  }
+
   all_ships
     .filter(ship => own_day(ship.id) + Int(held.has(ship.id)) == day)
     .map(ship => if held.has(ship.id) { Ship { ..ship, arrives: morning } } else { ship })
+}
+
+// A ship is due on its own day at its own time, or on the next at 06:00 if it's held.
+pub spec fn is_due(ship: Ship, day: Int, is_held: Bool) -> Bool {
+  opaque
+
+  claim if result { day == own_day(ship.id) + Int(is_held) }
+
+  day == own_day(ship.id) + Int(is_held) and any own in all_ships {
+    ship == if is_held { Ship { ..own, arrives: 360 } } else { own }
+  }
+}
+
+pub proof fn ids_differ(one: Ship, other: Ship, day: Int, is_held: Bool) {
+  require is_due(one, day, is_held) and is_due(other, day, is_held) and one.id == other.id
+  claim one == other
 }

@@ -235,7 +235,33 @@ proof fn rest_are_among(passages: [Passage], leaving: [Ship], ships: [Ship]) {
   claim are_among(lineup_without(passages, leaving), ships)
 }
 
-spec fn are_among(groups: [[Ship]], ships: [Ship]) -> Bool {
+pub proof fn all_are_among(passages: [Passage], ships: [Ship]) {
+  require are_among(lineup(passages), ships)
+  claim every passage in passages {
+    every ship in passage.ships { ships.has(ship) }
+  }
+
+  prove every at, passage in passages { lineup(passages)[at] == passage.ships }
+}
+
+pub proof fn all_are_booked(passages: [Passage]) {
+  claim every passage in passages {
+    every ship in passage.ships { bookings_in(passages, ship.id) > 0 }
+  }
+}
+
+pub proof fn rest_were_there(before: [Passage], leaving: [Ship], after: [Passage]) {
+  require lineup(after) == lineup_without(before, leaving)
+  claim every passage in after {
+    every ship in passage.ships {
+      any earlier in before { earlier.ships.has(ship) }
+    }
+  }
+
+  prove every at, passage in after { lineup_without(before, leaving)[at] == passage.ships }
+}
+
+pub spec fn are_among(groups: [[Ship]], ships: [Ship]) -> Bool {
   every group in groups {
     every ship in group { ships.has(ship) }
   }
@@ -244,7 +270,7 @@ spec fn are_among(groups: [[Ship]], ships: [Ship]) -> Bool {
 // The ships of each passage.
 pub spec fn lineup(passages: [Passage]) -> [[Ship]] { passages.map(it => it.ships) }
 
-spec fn lineup_without(passages: [Passage], leaving: [Ship]) -> [[Ship]] {
+pub spec fn lineup_without(passages: [Passage], leaving: [Ship]) -> [[Ship]] {
   passages
     .map(it => it.ships.filter(ship => times_listed(leaving, ship.id) == 0))
     .filter(it => it.size > 0)

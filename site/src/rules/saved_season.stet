@@ -14,13 +14,30 @@ pub fn SavedSeason.new(season: Season) -> SavedSeason {
 // Each hold is made afresh, so that nothing which was saved can get round the rules. A ship whose
 // hold is refused stays on its own day.
 pub fn SavedSeason.restore(self) -> Season {
+  claim every original: Season {
+    if self == SavedSeason(original) { result == original }
+  }
+
   var restored = Season()
-  for id in @held {
+  for at, id in @held {
+    invariant every original: Season {
+      if self == SavedSeason(original) { restored.held == @held[..at] }
+    }
+
     ship = all_ships.first_where(it => it.id == id) else continue
     restored.hold(own_day(id), ship) catch _ { continue }
   }
 
-  for day in 0..min(day_count, @plans.size) { restored.set_plan(day, @plans[day]) }
+  for day in 0..min(day_count, @plans.size) {
+    invariant every original: Season {
+      if self == SavedSeason(original) {
+        restored.held == original.held
+          and every done in 0..day { restored.plans[done] == original.plans[done] }
+      }
+    }
+
+    restored.set_plan(day, @plans[day])
+  }
 
   restored
 }

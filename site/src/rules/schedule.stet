@@ -41,6 +41,11 @@ pub fn Schedule.new(plan: Plan, opening: Opening) -> Schedule {
   claim result.cost().water == reckoning.water(plan, opening)
   claim result.wasted_water() == reckoning.wasted_water(plan, opening)
   claim result.cost().waiting == reckoning.waiting(plan, opening)
+  claim every lane: Lane {
+    (result.closing().level(lane) == :lake)
+      == reckoning.is_full_after(opening.level(lane), plan.passages(lane))
+  }
+
   claim result.water_left() == reckoning.water_left(plan, opening)
 
   // All that the chambers opened with or took from the lake is either counted or shown as left.

@@ -33,11 +33,21 @@ pub proof fn comes_back(plan: Plan, day: Day) {
   require plan.draws_on(day.ships)
   claim Sketch(plan).plan_for(day.ships) == plan
 
-  prove every ship in day.ships { day.ships.first_where(it => it.id == ship.id) == ship }
-  prove Sketch(plan).is_of(plan, day.ships)
+  is_of_its_plan(plan, day.ships)
 }
 
-spec fn Sketch.is_of(self, plan: Plan, ships: [Ship]) -> Bool {
+pub proof fn is_of_its_plan(plan: Plan, ships: [Ship]) {
+  require plan.draws_on(ships)
+  require every one in ships {
+    every other in ships { one.id != other.id or one == other }
+  }
+
+  claim Sketch(plan).is_of(plan, ships)
+
+  prove every ship in ships { ships.first_where(it => it.id == ship.id) == ship }
+}
+
+pub spec fn Sketch.is_of(self, plan: Plan, ships: [Ship]) -> Bool {
   lists(@narrow, plan.passages(:narrow), ships) and lists(@wide, plan.passages(:wide), ships)
 }
 
