@@ -1,12 +1,12 @@
 // What each day of the season inherits from the days before it, and how it's judged.
+import ./canal { Ship }
 import ./day { Day, Verdict }
-import ./fleet { DayIndex, all_days, all_ships, day_count, last_day, lesson_on, own_day }
+import ./fleet { DayIndex, all_days, all_ships, day_count, lesson_on, own_day }
 import ./plan { Plan }
 import ./reckoning
 import ./schedule { Cost, Opening, Schedule }
 import ./season { Season, has_only_due, is_planned_only_when_due }
 import ./sketch { Sketch }
-import ./canal
 
 pub fn opening(season: Season, index: DayIndex) -> Opening {
   claim result == opening_after(season.plans[..index])
@@ -121,11 +121,6 @@ pub fn water_to_spare(season: Season) -> Int? {
   claim if result is some(spare) { spare >= 0 and spare == 2900 - water_of(season.plans) }
 
   if all_days.any(index => verdict(season, index) != :met) { return none }
-  prove verdict(season, 0) == :met and water_of(season.plans[..1]) <= 500
-  prove verdict(season, 1) == :met and water_of(season.plans[..2]) <= 850
-  prove verdict(season, 2) == :met and water_of(season.plans[..3]) <= 1500
-  prove verdict(season, 3) == :met and water_of(season.plans[..4]) <= 2050
-  prove verdict(season, 4) == :met and water_of(season.plans[..5]) <= 2900
   granted(day_count) - counted(season, day_count)
 }
 
@@ -174,12 +169,7 @@ spec fn filled(worked: Schedule) -> Int {
 }
 
 // Each ship is in just one day's arrivals or plan, once: its own day's, or the next if it's held.
-pub proof fn every_ship_has_one_place(
-  season: Season,
-  index: DayIndex,
-  today: Day,
-  ship: canal.Ship,
-) {
+pub proof fn every_ship_has_one_place(season: Season, index: DayIndex, today: Day, ship: Ship) {
   require today.ships == season.ships(index) and all_ships.has(ship)
 
   spec plan = season.plans[index]

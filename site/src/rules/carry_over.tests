@@ -1,4 +1,5 @@
 import ./canal { Lane, Level }
+import ./fleet { last_day }
 import ./helpers { keepers_intake, keepers_totals }
 import ./season_helpers { Step, named, passing_season, sketch_of, take_step }
 

@@ -235,15 +235,6 @@ proof fn rest_are_among(passages: [Passage], leaving: [Ship], ships: [Ship]) {
   claim are_among(lineup_without(passages, leaving), ships)
 }
 
-pub proof fn all_are_among(passages: [Passage], ships: [Ship]) {
-  require are_among(lineup(passages), ships)
-  claim every passage in passages {
-    every ship in passage.ships { ships.has(ship) }
-  }
-
-  prove every at, passage in passages { lineup(passages)[at] == passage.ships }
-}
-
 pub proof fn all_are_booked(passages: [Passage]) {
   claim every passage in passages {
     every ship in passage.ships { bookings_in(passages, ship.id) > 0 }
@@ -261,7 +252,7 @@ pub proof fn rest_were_there(before: [Passage], leaving: [Ship], after: [Passage
   prove every at, passage in after { lineup_without(before, leaving)[at] == passage.ships }
 }
 
-pub spec fn are_among(groups: [[Ship]], ships: [Ship]) -> Bool {
+spec fn are_among(groups: [[Ship]], ships: [Ship]) -> Bool {
   every group in groups {
     every ship in group { ships.has(ship) }
   }

@@ -1,8 +1,8 @@
 // What the scheduler decides in a season: each day's plan, and which ships are held over.
 import ./canal { Lane, Ship }
 import ./fleet { DayIndex, all_ships, day_count, ids_differ, is_due, last_day, lesson_on, own_day }
-import ./plan { Plan, all_are_among, all_are_booked, lineup, lineup_without, rest_were_there }
-import ./sketch { Sketch, is_of_its_plan }
+import ./plan { Plan, all_are_booked, lineup, lineup_without, rest_were_there }
+import ./sketch { Sketch }
 
 pub const max_holds = 3
 
@@ -136,9 +136,6 @@ pub proof fn is_planned_only_when_due(season: Season, id: Int) {
 proof fn draws_on_due(plan: Plan, day: Int, held: [Int], ships: [Ship]) {
   require plan.draws_on(ships) and every ship in ships { is_due(ship, day, held.has(ship.id)) }
   claim has_only_due(plan, day, held)
-
-  all_are_among(plan.passages(:narrow), ships)
-  all_are_among(plan.passages(:wide), ships)
 }
 
 proof fn is_read_back(plan: Plan, day: Int, held: [Int], ships: [Ship]) {
@@ -155,16 +152,6 @@ proof fn is_read_back(plan: Plan, day: Int, held: [Int], ships: [Ship]) {
   } by {
     if one.id == other.id { ids_differ(one, other, day, held.has(one.id)) }
   }
-
-  prove every passage in plan.passages(:narrow) {
-    every ship in passage.ships { ships.has(ship) }
-  }
-
-  prove every passage in plan.passages(:wide) {
-    every ship in passage.ships { ships.has(ship) }
-  }
-
-  is_of_its_plan(plan, ships)
 }
 
 // Holding one ship or bringing it back leaves every other due where it was.

@@ -33,18 +33,8 @@ pub proof fn comes_back(plan: Plan, day: Day) {
   require plan.draws_on(day.ships)
   claim Sketch(plan).plan_for(day.ships) == plan
 
-  is_of_its_plan(plan, day.ships)
-}
-
-pub proof fn is_of_its_plan(plan: Plan, ships: [Ship]) {
-  require plan.draws_on(ships)
-  require every one in ships {
-    every other in ships { one.id != other.id or one == other }
-  }
-
-  claim Sketch(plan).is_of(plan, ships)
-
-  prove every ship in ships { ships.first_where(it => it.id == ship.id) == ship }
+  prove every ship in day.ships { day.ships.first_where(it => it.id == ship.id) == ship }
+  prove Sketch(plan).is_of(plan, day.ships)
 }
 
 pub spec fn Sketch.is_of(self, plan: Plan, ships: [Ship]) -> Bool {
