@@ -59,6 +59,7 @@ pub view HeldShips() {
             aria-label="Bring back {ship.name}"
             on.click={
               desk.bring_ship_back(ship)
+              hand.let_go()
               spots.keep_focus_on(ship, event)
             }
           >

@@ -1,10 +1,10 @@
 import test_tabs { BrowserTab, becomes_true, css }
 import ../rules/lessons { Lesson }
 import ../rules/season { Season }
-import ../rules/season_helpers { named, passing_season }
+import ../rules/season_helpers { named, passing_season, sketch_of }
 import ../steps {
-  arrivals, go_to, go_to_day, hold_over, open_season, opening_levels, plan_lane, ship, ships_in,
-  totals, whereabouts,
+  arrivals, go_to, go_to_day, hold_over, lockages_in, open_season, opening_levels, plan_lane, ship,
+  ships_in, totals, whereabouts,
 }
 
 with test_tabs
@@ -132,7 +132,8 @@ test "a ship is held and brought back by the keys alone, and the focus follows i
   tab.press("enter")
   tab.press_in("Hold over", "enter")
   expect tab.is_focused("Bring back Wren")
-  tab.press("enter")
+  if each(false, true) { tab.press_in(css("#ship-100"), "enter") }
+  tab.press_in("Bring back Wren", "enter")
   expect tab.is_focused(wren) and held_ships(tab).is_empty()
 }
 
@@ -157,4 +158,22 @@ test "Hold over is in the window once a ship is chosen, even on the busiest day"
   tab.click(ship("Sirocco"))
   box = tab.bounding_box("Hold over")
   expect 0.0 <= box.y and box.y + box.height <= 800.0
+}
+
+test "the previews, the log and the replay use the levels and the ships that a day inherits" {
+  set_time_limit(120s)
+  var season = Season()
+  season.set_plan(0, sketch_of("Marigold", "Atlas"))
+  season.hold(1, named("Papaya"))
+  tab = open_season(season)
+  go_to_day(tab, 3)
+
+  // On the practice day, the narrow lane opens at sea level and the wide one at lake level.
+  expect tab.texts(css(".pictures figcaption span"))
+    == ["Standing at lake level", "Standing at sea level"]
+  tab.click(ship("Papaya"))
+  expect tab.texts(css(".spot")) == ["New passage: +120 ML, +0 min", "New passage: +0 ML, +0 min"]
+  tab.click("Put Papaya last in the narrow lane")
+  expect lockages_in(tab, "narrow") == "05:45 Empty drain 120 ML 06:00 Up to the lake"
+  expect tab.texts(css("#log tbody td")) == ["Papaya", "narrow", "06:00", "06:00", "0 min"]
 }
