@@ -25,10 +25,12 @@ tried in Chromium.
   The page asks before a made-up day replaces one that isn't blank. A ship that's typed but not
   added stays in the form until the page is reloaded. A limit, a length or a beam that's refused
   says what's wanted.
+- **The season** runs the five set days one after another, as below. A label above the pictures and
+  in the totals says whether a day of the season or a practice day is showing.
 
-Plans are saved in the browser. Each day has its own Undo and Redo, which act on that day alone. On
-Your own day they cover its ships and limits too. They go back as far as the last reload or change
-from another tab. After that, a plan that **Clear** or **Use plan** replaced is gone. A browser
+Plans are saved in the browser. Each practice day has its own Undo and Redo, which act on that day
+alone. On Your own day they cover its ships and limits too. They go back as far as the last reload or
+change from another tab. After that, a plan that **Clear** or **Use plan** replaced is gone. A browser
 that's killed can lose its last minute of saves.
 
 ## The season
@@ -61,7 +63,9 @@ The ticket leaves these open, so they're choices:
 
 - An earlier day that's fully planned but over a limit doesn't stop a later day from passing. It does
   stop the season.
-- The ledger lists a held ship in the row of its own day.
+- The ledger lists a held ship in the row of its own day. Its chart goes below 0 if the season's water
+  is overspent.
+- The season opens on the day where this tab left it.
 - Any save by another tab ends every Undo and Redo, the season's and the practice days' alike.
 
 ## The lock
@@ -77,8 +81,9 @@ The brief leaves these open, so they're choices:
   charged, and one that opens full is, once it drains. A plan that saves a drain may therefore take
   more from the lake, so the totals show the **water left in the chambers**, if there's any. That's
   one drain's worth for each chamber that ends the plan at lake level, and a lane with no passage
-  ends as it opened. A suggestion that raises it says by how much. It has no part in a verdict, a
-  preview, the search, or which suggestions are made.
+  ends as it opened. A suggestion that raises it says by how much. It has no part in that day's
+  verdict, a preview, the search, or which suggestions are made. In the season, a later day pays if
+  it drains.
 - More than two ships may share. They lie in line, 10 m from the gates and each other, and 2 m from
   each wall.
 - Ships take 10 minutes to sail in, and 10 to sail out. A passage begins once its chamber is ready
@@ -125,7 +130,7 @@ And of plans, advice and days:
   first.
 - A ride in an empty drain that's hinted at takes no more water, and leaves less of it wasted.
 - Each whole plan that the search offers has all the day's ships, and costs what it says.
-- A day is passed just when it has ships, all are planned, and both totals are within their limits.
+- A practice day is passed just when it has ships, all are planned, and both totals are within their limits.
   If it isn't, the reason and its amount are true.
 - Every day's ships are 50 m or more, fit a lane and are differently named, whether it's set, made
   up, entered or saved. A ship that keeps to the rules is never refused by a day that has room and
@@ -134,13 +139,32 @@ And of plans, advice and days:
 - A plan that's read back holds only its day's own ships, and **a plan of those ships comes back the
   same from its ids.** A day comes back whole from its saved record. If that has bad ships, each
   good one whose name is its own is kept, and the rest are either kept or listed as left out.
-- Bringing back an earlier version of one day, as Undo and Redo do, restores its saved plan, ships and
-  limits, and **changes no other day's.** That they pick the open day and the right version is only
-  tested.
+- Bringing back an earlier version of a practice day, as Undo and Redo do, restores its saved plan,
+  ships and limits, and **changes no other day's.** That they pick the open day and the right version
+  is only tested.
 - The numbers above the chart of best plans are given places that are a set gap apart, in the order of
   their points. That the text fits those places, and covers no other label, is only tested.
 - The function by which a made-up day replaces your own is only called once that day was found blank,
   or the person said yes. This claim is in app.stet, and what counts as blank is only tested.
+
+And of any season, whether it was planned on the page or read from a save:
+
+- **Each of the 48 ships is in exactly one day's arrivals or plan, once:** its own day's, or the next
+  day's at 06:00 if it's held. That those 48 are the set days' ships is only tested.
+- **No chamber changes level overnight, and the season's counted water plus what Drought leaves equals
+  the first day's opening water plus all the fills.**
+- Each day's opening levels, allowance and totals equal a separate reckoning from just the plans, and
+  its waiting limit is the set one.
+- A day's verdict names the earliest day before it that has ships to plan. If there's none, it's
+  judged as a practice day is. The season is passed just when all five days are, and **a season that's
+  passed has spent no more than its 2,900 ML.** The amount to spare is true.
+- At most three ships are held, none twice and none from Drought. A hold is refused just when one of
+  the reasons applies, or the ship isn't on that day. It's given the first, and changes nothing.
+- A hold or a Bring back leaves its ship in no plan, and every other ship with its day, lane, partners
+  and order. Setting one day's plan changes no other's, and no hold.
+- For any other plan of a day's ships, the change in what the later days would count is true. That
+  the page asks this of each suggestion's plan is only tested.
+- A season comes back the same from its saved record.
 
 ### Where the proofs stop
 
@@ -160,6 +184,9 @@ And of plans, advice and days:
   JSON.
 - A set or a made-up day panics if one of its ships is refused. Tests make every set day. A made-up
   ship's size is proved to be allowed, and its name comes from a fixed list, which is tested.
+- The season is saved apart, under the key "season", and a damaged save is read in the same way. It
+  loses just the plans, holds or ships that can't be read or break a rule, and the season warns of it.
+- A day of the season panics if one of its ships is refused. Tests hold over each ship that can be.
 - A move's spot has to be in its lane.
 
 ## What's only tested
@@ -167,6 +194,8 @@ And of plans, advice and days:
 - All that the page draws and does: its figures, words, pictures and charts, dragging, touch, the
   keys, Undo and the editor. On eight full days, the lanes, the log and the totals are read back and
   compared with a plain model of a lock keeper. A script reads the pixels of the empty gauges.
+- The season's ledger and chart, its list of held ships, its Undo and Redo, and that it and the
+  practice days leave each other alone. Generated seasons are compared with the same lock keeper.
 - Where the water, gates and ships are while the day plays, and which reason the editor gives for a
   ship that it refuses.
 - Which suggestions follow the first, and that a ride in an empty drain is found when there is one,
