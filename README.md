@@ -33,6 +33,33 @@ alone. On Your own day they cover its ships and limits too. They go back as far 
 change from another tab. After that, a plan that **Clear** or **Use plan** replaced is gone. A browser
 that's killed can lose its last minute of saves.
 
+## Changing a ship
+
+On **Your own day**, entered or made up, each ship in **Ships and limits** has a **Change** button. It
+fills the form with the ship's details, and **Save ship** and **Cancel** take the place of **Add ship**.
+The ships of the set days and the season can't be changed.
+
+- **It's still the same ship,** and keeps its place in the plan or stays in the arrivals. The
+  lockages, totals, verdict and advice follow at once, and the search has to be asked again.
+- **What's refused for a new ship is refused here,** in the same words. But a ship's own name isn't
+  taken, and a day of 20 ships can be corrected. A refusal changes nothing, and leaves the form as typed.
+- **A saved change is one step of Undo,** which puts back both the ship and the plan. Saving the same
+  details is no step.
+- **A change never loses or doubles a ship.** It alters no other ship's details, no limit, no opening
+  level and no other day.
+- Cancel, closing the editor, changing another ship or removing this one drops what wasn't saved. A
+  new ship that was half typed is back in the form once the change is saved or dropped.
+
+These were left open, so they're choices:
+
+- **A ship that no longer fits its passage goes back to the arrivals,** and the page says why. It may
+  be too long or too wide for it, or going the other way from its partners. The change is still saved,
+  and the other ships keep their lanes, passages and order. Keeping its place would break the brief's
+  rule on sharing, and a refusal would keep the trainee from entering what's true of the ship.
+- Pressing Change again on the ship that's being changed keeps what's been typed.
+- If another tab changes or removes the ship that's being changed, what wasn't saved here is dropped.
+- Found plans are offered again if the day becomes just what it was, as after Undo.
+
 ## The season
 
 **The season** is the five set days in order, with plans of their own, empty at first. Any of its
