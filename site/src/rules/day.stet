@@ -104,15 +104,34 @@ pub fn Day.admit(edit self, take ship: Ship) {
   claim @opening == old @opening and @budget == old @budget
 
   if @ships.size == max_ships { fail Unwelcome.day_is_full }
+  check_name_and_size(ship, @ships)
+  @ships.push(ship)
+}
+
+// Gives its details to the ship that has its id. A name that looks as it did isn't taken, even on a
+// day that was saved with two that look alike.
+pub fn Day.correct(edit self, ship: Ship) {
+  require @ships.any(it => it.id == ship.id)
+
+  (own, others) = (@ships.filter(it => it.id == ship.id), @ships.filter(it => it.id != ship.id))
+  if as_drawn(ship.name).is_empty() { fail Unwelcome.bad_name }
+  if has_lookalike(others, ship.name) and not has_lookalike(own, ship.name) {
+    fail Unwelcome.name_taken
+  }
+
+  check_name_and_size(ship, others)
+  @ships = @ships.map(it => if it.id == ship.id { ship } else { it })
+}
+
+fn check_name_and_size(ship: Ship, others: [Ship]) {
   if not (1 <= ship.name.char_count() <= max_name_length) { fail Unwelcome.bad_name }
-  if @ships.any(it => unicode.name_key(it.name) == unicode.name_key(ship.name)) {
+  if others.any(it => unicode.name_key(it.name) == unicode.name_key(ship.name)) {
     fail Unwelcome.name_taken
   }
 
   if ship.length < min_length { fail Unwelcome.too_short }
   if ship.length > passage.max_length(:wide) { fail Unwelcome.too_long }
   if ship.beam > passage.max_beam(:wide) { fail Unwelcome.too_wide }
-  @ships.push(ship)
 }
 
 pub fn Day.remove(edit self, id: Int) {

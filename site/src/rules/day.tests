@@ -96,3 +96,46 @@ test "a ship is refused with a reason if the last one has the highest id" {
   day.remove(Int.max_value())
   expect day.add(up(7)) succeeds
 }
+
+test "a corrected ship keeps its id and its place among the others" {
+  var day = day_with(500, 90)
+  corrected = Ship { ..up(1, length: 380, beam: 46, arrives: 0), name: "Owl", kind: :tanker }
+  day.correct(corrected)
+  expect day == Day { ..day_with(500, 90), ships: [corrected, up(2)] }
+}
+
+test "a correction is refused as a new ship would be, and changes nothing" {
+  (ship, reason) = each(
+    (up(2, length: 49), Unwelcome.too_short),
+    (up(2, length: 381), Unwelcome.too_long),
+    (up(2, beam: 47), Unwelcome.too_wide),
+    (Ship { ..up(2), name: "\u{200b}" }, Unwelcome.bad_name),
+    (Ship { ..up(2), name: "x".repeat(17) }, Unwelcome.bad_name),
+    (Ship { ..up(2, length: 49), name: "SHIP  1" }, Unwelcome.name_taken),
+  )
+  var day = day_with(0, 0)
+  expect refusal_of(() => day.correct(ship)) == reason
+  expect day == day_with(0, 0)
+  day.remove(ship.id)
+  expect refusal_of(() => day.add(ship)) == reason
+}
+
+test "a ship's own name isn't taken, even if an old save has another that looks like it" {
+  lark = Ship { ..up(1), name: "Sea Lark" }
+  var day = Day { ..day_with(0, 0), ships: [lark, Ship { ..up(2), name: "Sea  Lark" }, up(3)] }
+  expect day.correct(Ship { ..lark, name: each("Sea Lark", "SEA LARK"), arrives: 400 }) succeeds
+  expect day.correct(Ship { ..up(3), name: "Sea   Lark" }) fails Unwelcome.name_taken
+  expect day.correct(Ship { ..lark, name: "Sea  Lark" }) fails Unwelcome.name_taken
+}
+
+test "a day with no room or no id left can still be corrected" {
+  ships = List.filled_by(20, at => Ship { ..up(at), id: Int.max_value() - 19 + at })
+  var day = Day { ..day_with(0, 0), ships }
+  day.correct(Ship { ..ships[19], arrives: 365 })
+  expect day.ships == ships[..19] + [Ship { ..ships[19], arrives: 365 }]
+}
+
+fn refusal_of(attempt: fn() fails Unwelcome) -> Unwelcome? {
+  attempt() catch reason { return reason }
+  none
+}
