@@ -1,6 +1,6 @@
 // The order of the passages in each lane, and the moves that change it.
 import ./canal { Lane, Ship }
-import ./passage { Passage, is_true_reason, may_share, times_listed }
+import ./passage { Passage, Refusal, is_true_reason, may_share, times_listed }
 
 // Where ships can be put: in a new passage ahead of the one at `index`, or in that passage itself.
 // The index is into the lane as it stands, before the ships have left their old places.
@@ -112,6 +112,24 @@ pub fn Plan.remove(edit self, ships: [Ship]) {
   }
 
   self = Plan { narrow: without(@narrow, ships), wide: without(@wide, ships) }
+}
+
+// Gives its details to the planned ship that has its id, if there's one. Should it no longer fit
+// its passage, it's the one that goes back to the arrivals, and the result says why.
+pub fn Plan.correct(edit self, ship: Ship) -> Refusal? {
+  (narrow, wide) = (corrected(@narrow, ship), corrected(@wide, ship)) catch reason {
+    @remove([ship])
+    return reason
+  }
+
+  self = Plan { narrow, wide }
+  none
+}
+
+fn corrected(passages: [Passage], ship: Ship) -> List<Passage> {
+  passages.map(passage => {
+    Passage(passage.lane, passage.ships.map(it => if it.id == ship.id { ship } else { it }))
+  })
 }
 
 pub fn bookings_in(passages: [Passage], id: Int) -> Int {
