@@ -115,63 +115,79 @@ view Settings() {
   </div>
 }
 
+// What the form holds, which may not yet be a ship.
+data Entry {
+  name: Text = "",
+  kind: Kind = :container,
+  from: Level = :sea,
+  length: Meters? = 150,
+  beam: Meters? = 24,
+  time: Text = "06:00",
+}
+
 // The ship that's being entered is kept outside its view, so that it outlasts the dialog.
-var name = ""
-var kind = Kind.container
-var from = Level.sea
-var length: Meters? = 150
-var beam: Meters? = 24
-var time = "06:00"
+var new_ship = Entry {}
 
 view NewShip() {
   var problem: Text? = none
 
-  // This takes `form`, so that a figure which can't be read gets a notice and not the browser's
-  // bubble, which couldn't be reworded.
-  fn add(ship_name: Text) {
-    @problem = "Give the ship a length, a beam and a time of arrival."
-    (some(long), some(broad), some(arrives)) = (@length, @beam, words.read_clock(@time)) else return
+  fn add(ship: Ship) {
     var busier = desk.day
-    ship = Ship {
-      id: 0,
-      name: unicode.trim(ship_name),
-      kind: @kind,
-      length: long,
-      beam: broad,
-      from: @from,
-      arrives,
-    }
-
     busier.add(ship) catch reason {
       @problem = explain(reason)
       return
     }
 
     desk.change_own_day(busier)
-    (@name, @problem) = ("", none)
+    (@new_ship.name, @problem) = ("", none)
     Window.focus("ship-name")
   }
 
-  <form class="fields" on.submit={add(form)}>
-    <label>"Name" <input id="ship-name" name="ship_name" autofocus value={edit @name}/></label>
+  <ShipForm entry={edit @new_ship} problem={edit @problem} on.enter={add(value)}>
+    <button class="primary">"Add ship"</button>
+  </ShipForm>
+}
+
+// The children are its buttons. The ship that it sends has no id yet.
+view ShipForm(edit entry: Entry, edit problem: Text?, children: view(), on.enter: Ship) {
+  // This takes `form`, so that a figure which can't be read gets a notice and not the browser's
+  // bubble, which couldn't be reworded.
+  fn submit(ship_name: Text) {
+    (some(length), some(beam), some(arrives)) = (
+      @entry.length,
+      @entry.beam,
+      words.read_clock(@entry.time),
+    ) else {
+      @problem = "Give the ship a length, a beam and a time of arrival."
+      return
+    }
+
+    name = unicode.trim(ship_name)
+    on.enter(Ship { id: 0, name, kind: @entry.kind, length, beam, from: @entry.from, arrives })
+  }
+
+  <form class="fields" on.submit={submit(form)}>
+    <label>
+      "Name" <input id="ship-name" name="ship_name" autofocus value={edit @entry.name}/>
+    </label>
     <label>
       "Kind"
-      <select value={edit @kind}>
+      <select value={edit @entry.kind}>
         for choice in Kind.all { <option value={choice.name}>{choice.title}</option> }
       </select>
     </label>
     <label>
       "Going"
-      <select value={edit @from}>
+      <select value={edit @entry.from}>
         for level in Level.all {
           <option value={level.name}>{words.heading(level)}</option>
         }
       </select>
     </label>
-    <label>{Figure.length.label} <input inputmode="numeric" value={edit @length}/></label>
-    <label>{Figure.beam.label} <input inputmode="numeric" value={edit @beam}/></label>
-    <label>"Arrives at" <input type="time" value={edit @time}/></label>
-    <button class="primary">"Add ship"</button>
+    <label>{Figure.length.label} <input inputmode="numeric" value={edit @entry.length}/></label>
+    <label>{Figure.beam.label} <input inputmode="numeric" value={edit @entry.beam}/></label>
+    <label>"Arrives at" <input type="time" value={edit @entry.time}/></label>
+    children()
     if @problem is some(message) { <p class="danger" role="alert">{message}</p> }
   </form>
 }
