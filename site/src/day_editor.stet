@@ -3,6 +3,7 @@ import icons { Icon }
 import notices { Notices }
 import unicode
 import widgets/dialog
+import widgets/toasts
 import ./desk
 import ./rules/canal { Kind, Lane, Level, Meters, Ship }
 import ./rules/day { Day, Limit, Unwelcome }
@@ -11,6 +12,27 @@ import ./rules/schedule { Cost, Opening }
 import ./words
 
 pub view DayEditor(on.close) {
+  var changing: Ship? = none
+
+  // Ids are used again, so once a ship is removed, or changed by another tab, its id may be another
+  // ship's.
+  task drop_stale_change {
+    restart on desk.day
+
+    if @changing is some(ship) and not desk.day.ships.has(ship) { @changing = none }
+  }
+
+  fn begin_change(ship: Ship) {
+    @changing = ship
+    Window.focus("ship-name")
+  }
+
+  // The focus goes back to the list, where a second Enter can't add a ship that's half typed.
+  fn end_change(ship: Ship) {
+    @changing = none
+    Window.focus("change-{ship.id}")
+  }
+
   // A field reports its change when the focus leaves it, but not when it's taken away.
   action close() {
     skip if running
@@ -26,11 +48,23 @@ pub view DayEditor(on.close) {
       <button id="done" on.click={close()}>"Done"</button>
     </header>
     <Settings/>
-    <NewShip/>
+    if @changing is some(ship) {
+      <ChangedShip key={ship.id} ship={ship} on.end={end_change(ship)}/>
+    } else {
+      <NewShip/>
+    }
     <ul class="fleet" tabindex="-1">
       for ship in desk.day.ships.sorted_by(it => it.arrives) {
-        <li class="from-{ship.from.name}">
-          "{words.clock(ship.arrives)} {ship.name}"
+        <li class="from-{ship.from.name}" aria-current={@changing?.id == ship.id}>
+          <span>"{words.clock(ship.arrives)} {ship.name}"</span>
+          <button
+            id="change-{ship.id}"
+            class="ghost small"
+            aria-label="Change {ship.name}"
+            on.click={begin_change(ship)}
+          >
+            "Change"
+          </button>
           <button class="ghost icon small" aria-label="Remove {ship.name}" on.click={remove(ship)}>
             <Icon name={icons.x}/>
           </button>
@@ -145,6 +179,40 @@ view NewShip() {
 
   <ShipForm entry={edit @new_ship} problem={edit @problem} on.enter={add(value)}>
     <button class="primary">"Add ship"</button>
+  </ShipForm>
+}
+
+// What's typed here is kept inside the view, so that it's dropped when that goes.
+view ChangedShip(ship: Ship, on.end) {
+  var entry = Entry {
+    name: ship.name,
+    kind: ship.kind,
+    from: ship.from,
+    length: ship.length,
+    beam: ship.beam,
+    time: words.clock(ship.arrives),
+  }
+
+  var problem: Text? = none
+
+  fn save(details: Ship) {
+    planned_in = desk.plan.lane_of(ship.id)
+    misfit = desk.correct_ship(Ship { ..details, id: ship.id }) catch reason {
+      @problem = explain(reason)
+      return
+    }
+
+    if (misfit, planned_in) is (some(reason), some(lane)) {
+      news = "{details.name} no longer fits its passage, and is back in the arrivals."
+      toasts.show("{news} {words.refusal(reason, lane)}.", kind: :warning, duration: 10s)
+    }
+
+    on.end()
+  }
+
+  <ShipForm entry={edit @entry} problem={edit @problem} on.enter={save(value)}>
+    <button class="primary">"Save ship"</button>
+    <button type="button" on.click={on.end()}>"Cancel"</button>
   </ShipForm>
 }
 

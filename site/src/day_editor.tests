@@ -42,7 +42,7 @@ test "a ship that can't be added is explained" {
   ] {
     tab.type("Length (m)", length)
     add_ship(tab, name)
-    expect tab.is_visible(problem) and tab.texts(css(".fleet li")) == ["06:00 Owl"]
+    expect tab.is_visible(problem) and tab.texts(css(".fleet span")) == ["06:00 Owl"]
   }
 }
 
@@ -128,7 +128,7 @@ test "figures are read as the person's language writes them, and other refusals 
 
   tab.type("Beam (m)", "٢٤")
   add_ship(tab, "Owl")
-  expect tab.texts(css(".fleet li")) == ["06:00 Owl"]
+  expect tab.texts(css(".fleet span")) == ["06:00 Owl"]
   tab.type("Water allowance (ML)", "1,200")
   tab.press("enter")
   expect refusals(tab) == ["Water allowance (ML): That could be two numbers. Write 1200 or 1,2."]

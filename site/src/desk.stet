@@ -7,6 +7,7 @@ import ./rules/canal { Ship }
 import ./rules/carry_over
 import ./rules/day { Day }
 import ./rules/fleet { DayIndex, all_days, lesson_on }
+import ./rules/passage { Refusal }
 import ./rules/plan { Plan }
 import ./rules/salvage
 import ./rules/saved_day { SavedDay }
@@ -161,6 +162,16 @@ pub fn adopt(take next: Plan) {
 // The plan is kept for the ships that remain.
 pub fn change_own_day(take next: Day) {
   if next != @day { save_own_day(next, Sketch(@plan).plan_for(next.ships)) }
+}
+
+// The ship and the plan change in one step. If the ship had to leave its passage, the result says
+// why.
+pub fn correct_ship(ship: Ship) -> Refusal? {
+  var next = copy @day, its_plan = copy @plan
+  next.correct(ship)
+  misfit = its_plan.correct(ship)
+  if next != @day { save_own_day(next, its_plan) }
+  misfit
 }
 
 pub fn is_own_day_blank() -> Bool { day_for(:own_day) == Lesson.own_day.day() }
