@@ -3,7 +3,7 @@ import ./rules/canal { Ship }
 import ./rules/helpers { down, plan_of, up }
 import ./rules/saved_day { SavedDay }
 import ./rules/lessons { Lesson }
-import ./steps { arrivals, lockages_in, open_saved_day, ship, ships_in, totals }
+import ./steps { arrivals, go_to, lockages_in, open_saved_day, ship, ships_in, totals }
 
 with test_tabs
 
@@ -187,4 +187,119 @@ test "a ship that no longer fits goes to the arrivals alone, and one Undo brings
   tab.click("Redo")
   tab.reload()
   expect board(tab) == after
+}
+
+const elm: List<(Text, Text)> = [
+  ("Name", "Elm"),
+  ("Kind", "Tanker"),
+  ("Going", "Down to the sea"),
+  ("Length (m)", "222"),
+  ("Beam (m)", ""),
+  ("Arrives at", "11:11"),
+]
+
+test "however a change ends, every field of a half-typed ship is back, and no refusal is left" {
+  set_time_limit(120s)
+  tab = four_ships()
+  tab.click("Ships and limits")
+  for (field, entry) in elm { tab.type(field, entry) }
+  for ending in ["Cancel", "Done", "escape", "Save ship", "Remove Birch"] {
+    tab.click("Change Birch")
+    expect form(tab) == ["Birch", "container", "sea", "130", "20", "06:10"]
+    save(tab, [("Arrives at", "09:00"), ("Beam (m)", "32.3")])
+    expect tab.has_text(role(:alert), "Beam (m): Give whole meters from 1 to 46, rounded up.")
+    expect tab.value("Beam (m)") == "32.3"
+    match ending {
+      "escape" => tab.press("escape")
+      "Save ship" => save(tab, [("Arrives at", "06:10"), ("Beam (m)", "20")])
+      else => tab.click(ending)
+    }
+
+    if tab.count(css("dialog")) == 0 { tab.click("Ships and limits") }
+    expect form(tab) == ["Elm", "tanker", "lake", "222", "", "11:11"]
+    expect form_buttons(tab) == ["Add ship"] and tab.texts(role(:alert)) == []
+  }
+}
+
+test "a change is dropped for another ship's, but outlasts other work in the editor" {
+  tab = four_ships()
+  begin_change(tab, "Birch")
+  save(tab, [("Name", "Cedar")])
+  tab.click("Change Alder")
+  expect form(tab) == ["Alder", "container", "sea", "120", "20", "06:00"]
+  expect tab.count(role(:alert)) == 0
+    and tab.texts(css(".fleet [aria-current=true] span")) == ["06:00 Alder"]
+  tab.type("Name", "Aspen")
+  tab.type("Waiting limit (min)", "99")
+  for button in ["Remove Damson", "Change Alder", "Save ship"] { tab.click(button) }
+  expect listed(tab) == ["06:00 Aspen", "06:10 Birch", "06:30 Cedar"]
+  expect totals(tab)[..2] == ["120 of 600 ML", "25 of 99 min"]
+}
+
+test "a change is made by keys, and a second Enter or click doesn't add the half-typed ship" {
+  tab = four_ships()
+  tab.click("Ships and limits")
+  tab.type("Name", "Elm")
+  tab.press_in("Change Birch", "enter")
+  expect tab.is_focused("Name")
+  tab.type("Name", "Beech")
+  tab.press("enter")
+  expect tab.is_focused("Change Beech")
+  tab.press("enter")
+  tab.double_click("Save ship")
+  expect listed(tab) == ["06:00 Alder", "06:10 Beech", "06:30 Cedar", "07:00 Damson"]
+  expect tab.value("Name") == "Elm"
+}
+
+test "a change is dropped once another tab removes its ship, so it can't land on a new one" {
+  (first, second) = (four_ships(), open_tab("/"))
+  begin_change(first, "Damson")
+  first.type("Arrives at", "09:00")
+  go_to(second, "Your own day")
+  change(second, "Alder", [("Name", "Aspen")])
+  expect first.value("Arrives at") == "09:00"
+  for button in ["Ships and limits", "Remove Damson"] { second.click(button) }
+  second.type("Name", "Elm")
+  second.click("Add ship")
+  expect form_buttons(first) == ["Add ship"]
+  expect listed(first) == ["06:00 Aspen", "06:00 Elm", "06:10 Birch", "06:30 Cedar"]
+}
+
+test "a change is dropped once another tab changes its ship, so it can't write over that" {
+  (first, second) = (four_ships(), open_tab("/"))
+  begin_change(first, "Damson")
+  go_to(second, "Your own day")
+  change(second, "Damson", [("Arrives at", "07:15")])
+  expect form_buttons(first) == ["Add ship"] and listed(first).has("07:15 Damson")
+}
+
+test "a made-up day's ship can be changed, and no other day's is or can be" {
+  set_time_limit(120s)
+  tab = open_tab("/")
+  titles = ["Last rains", "The season"]
+  var before = List<List<Text>>()
+  for title in titles {
+    go_to(tab, title)
+    before.push(board(tab))
+    expect not tab.is_visible("Ships and limits")
+  }
+
+  go_to(tab, "Your own day")
+  tab.click("Make up a day")
+  wait(1s)
+  (names, limits) = (arrivals(tab), totals(tab))
+  change(tab, "Aurora", [("Name", "Zenith"), ("Arrives at", "23:59")])
+  expect arrivals(tab) == names[1..] + ["Zenith"] and totals(tab) == limits
+  for at, title in titles {
+    go_to(tab, title)
+    expect board(tab) == before[at] and tab.is_disabled("Undo")
+  }
+}
+
+test "the advice follows a change" {
+  tab = four_ships()
+  expect tab.texts(css("#advice article b")).has("Saves 200 ML")
+  change(tab, "Damson", [("Going", "Down to the sea"), ("Beam (m)", "40")])
+  expect tab.texts(css("#advice article > :is(p, small)"))
+    == ["Put Cedar with Damson in the wide lane", "Saves 120 ML for 15 min more waiting"]
 }
