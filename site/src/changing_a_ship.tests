@@ -3,7 +3,7 @@ import ./rules/canal { Ship }
 import ./rules/helpers { down, plan_of, up }
 import ./rules/saved_day { SavedDay }
 import ./rules/lessons { Lesson }
-import ./steps { arrivals, go_to, lockages_in, open_saved_day, ship, ships_in, totals }
+import ./steps { arrivals, go_to, lockages_in, open_plan, open_saved_day, ship, ships_in, totals }
 
 with test_tabs
 
@@ -302,4 +302,21 @@ test "the advice follows a change" {
   change(tab, "Damson", [("Going", "Down to the sea"), ("Beam (m)", "40")])
   expect tab.texts(css("#advice article > :is(p, small)"))
     == ["Put Cedar with Damson in the wide lane", "Saves 120 ML for 15 min more waiting"]
+}
+
+test "on a phone, the last of 20 long-named ships is changed with the form in sight" {
+  set_time_limit(120s)
+  ships = List.filled_by(20, id => Ship { ..up(id), name: "{"W".repeat(14)}{id.zero_pad(2)}" })
+  plan = plan_of(List.filled_by(10, at => [ships[2 * at], ships[2 * at + 1]]))
+  tab = open_plan(plan, Lesson.own_day.day().opening)
+  tab.resize(360, 740)
+  begin_change(tab, ships[19].name)
+  for target in ["Name", "Save ship", "Cancel"] {
+    box = tab.bounding_box(target)
+    expect box.y >= 0.0 and box.y + box.height <= 740.0
+  }
+
+  expect not tab.overflows_horizontally(css("dialog"))
+  save(tab, [("Length (m)", "171")])
+  expect arrivals(tab) == [ships[19].name] and ships_in(tab, "narrow").size == 19
 }

@@ -13,11 +13,12 @@ header { display: flex; align-items: center; justify-content: space-between }
 }
 .settings { grid-template-columns: 1fr 1fr }
 .fields p { grid-column: 2 / -1; align-self: center; margin: 0 }
+.fields .row, .fields .row + p { grid-column: 1 / -1 }
 input, select { width: 100%; min-width: 0 }
 
 .fleet { display: flex; flex-wrap: wrap; gap: 6px; margin: 14px 0 0; padding: 0; outline: none }
 .fleet li { display: flex; align-items: center; margin: 0; padding-left: 10px; border: 1px solid; border-radius: var(--radius); color: var(--way) }
-.fleet span { margin-right: 4px }
+.fleet span { margin-right: 4px; overflow-wrap: anywhere }
 .fleet [aria-current=true] { background: var(--secondary); box-shadow: 0 0 0 1px }
 
 .refused-figures { display: grid; gap: 6px; margin-block: 12px }

@@ -211,8 +211,10 @@ view ChangedShip(ship: Ship, on.end) {
   }
 
   <ShipForm entry={edit @entry} problem={edit @problem} on.enter={save(value)}>
-    <button class="primary">"Save ship"</button>
-    <button type="button" on.click={on.end()}>"Cancel"</button>
+    <div class="row">
+      <button class="primary">"Save ship"</button>
+      <button type="button" on.click={on.end()}>"Cancel"</button>
+    </div>
   </ShipForm>
 }
 
