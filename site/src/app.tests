@@ -28,6 +28,7 @@ test "the help gives each lane's figures" {
   expect tab.is_visible("The wide lane fills or drains in 20 min, and a drain spends 200 ML.")
   expect tab.is_visible("Each chamber opens where the day before's plan leaves it.")
   expect tab.has_text(css("dialog"), "at 06:00, and waits from then. The season has 3 holds.")
+  expect tab.has_text(css("dialog"), "open Ships and limits and press Change beside a ship.")
   tab.click("Close")
   expect tab.count(css("dialog")) == 0
 }

@@ -46,6 +46,13 @@ pub view Help(on.close) {
       "ship and then its place, by clicking or with Tab and Enter. A passage's dotted handle moves "
       "all of it."
     </p>
+    <h3>"Changing a ship"</h3>
+    <p>
+      "On Your own day, open Ships and limits and press Change beside a ship. Correct it in the form, "
+      "and press Save ship, or Cancel to leave it as it was. It keeps its place in the plan, unless it "
+      "no longer fits its passage, and then it goes back to the arrivals. One Undo puts back the ship "
+      "and the plan. The ships of the set days and the season can't be changed."
+    </p>
     <h3>"The season"</h3>
     <p>
       "A practice day starts afresh. The season is the five set days in order, with plans of their "
