@@ -3,7 +3,7 @@ import unicode
 import ./canal { Ship }
 import ./lessons { Lesson }
 import ./passage
-import ./plan { Plan }
+import ./plan { Plan, with_details }
 import ./reckoning
 import ./schedule { Cost, Opening, Schedule }
 
@@ -112,6 +112,20 @@ pub fn Day.admit(edit self, take ship: Ship) {
 // day that was saved with two that look alike.
 pub fn Day.correct(edit self, ship: Ship) {
   require @ships.any(it => it.id == ship.id)
+  spec rest = (old @ships).filter(it => it.id != ship.id)
+  spec looks_the_same = has_lookalike((old @ships).filter(it => it.id == ship.id), ship.name)
+  spec is_distinct =
+    not as_drawn(ship.name).is_empty() and (looks_the_same or not has_lookalike(rest, ship.name))
+  claim succeeds == (is_welcome(ship, old @ships) and is_distinct)
+  claim if fails { identical(self, old self) }
+  claim if succeeds { @ships == with_details(old @ships, ship) }
+
+  // No ship is lost or doubled, and nothing else about the day is altered.
+  claim @ships.size == (old @ships).size and every at, was in old @ships {
+    @ships[at].id == was.id and (was.id == ship.id or @ships[at] == was)
+  }
+
+  claim @opening == old @opening and @budget == old @budget
 
   (own, others) = (@ships.filter(it => it.id == ship.id), @ships.filter(it => it.id != ship.id))
   if as_drawn(ship.name).is_empty() { fail Unwelcome.bad_name }

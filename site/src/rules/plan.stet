@@ -117,6 +117,42 @@ pub fn Plan.remove(edit self, ships: [Ship]) {
 // Gives its details to the planned ship that has its id, if there's one. Should it no longer fit
 // its passage, it's the one that goes back to the arrivals, and the result says why.
 pub fn Plan.correct(edit self, ship: Ship) -> Refusal? {
+  // It leaves just when its passage would break the rule on sharing, and for a true reason.
+  claim (result is none) == (all_fit_with(old @narrow, ship) and all_fit_with(old @wide, ship))
+  claim if result is some(reason) {
+    is_misfit(reason, old @narrow, ship) or is_misfit(reason, old @wide, ship)
+  }
+
+  // The others keep their details, lanes, partners and order, and so does a ship that stays.
+  claim every lane: Lane {
+    before = (old self).passages(lane)
+    lineup(@passages(lane))
+      == if result is none {
+        lineup_corrected(before, ship)
+      } else {
+        lineup_without(before, [ship])
+      }
+  }
+
+  // No other ship comes or goes, and this one doesn't go without a word.
+  claim every id: Int {
+    @bookings(id) == if id == ship.id and result is not none { 0 } else { (old self).bookings(id) }
+  }
+
+  // The plan holds only the corrected day's ships, so it comes back the same once it's saved.
+  claim every ships: List<Ship> {
+    if (old self).draws_on(ships) { @draws_on(with_details(ships, ship)) }
+  }
+
+  prove every ships: List<Ship> {
+    if @draws_on(ships) {
+      stay_among(@narrow, ship, ships) and stay_among(@wide, ship, ships)
+    }
+  } by {
+    corrected_are_among(@narrow, ship, ships)
+    corrected_are_among(@wide, ship, ships)
+  }
+
   (narrow, wide) = (corrected(@narrow, ship), corrected(@wide, ship)) catch reason {
     @remove([ship])
     return reason
@@ -127,6 +163,11 @@ pub fn Plan.correct(edit self, ship: Ship) -> Refusal? {
 }
 
 fn corrected(passages: [Passage], ship: Ship) -> List<Passage> {
+  claim if succeeds { lineup(result) == lineup_corrected(passages, ship) }
+  claim if succeeds {
+    every id: Int { bookings_in(result, id) == bookings_in(passages, id) }
+  }
+
   passages.map(passage => {
     Passage(passage.lane, passage.ships.map(it => if it.id == ship.id { ship } else { it }))
   })
@@ -253,6 +294,19 @@ proof fn rest_are_among(passages: [Passage], leaving: [Ship], ships: [Ship]) {
   claim are_among(lineup_without(passages, leaving), ships)
 }
 
+proof fn corrected_are_among(passages: [Passage], ship: Ship, ships: [Ship]) {
+  require are_among(lineup(passages), ships)
+  claim stay_among(passages, ship, ships)
+
+  rest_are_among(passages, [ship], ships)
+}
+
+// Whether the ship stays or leaves, those that are planned are the corrected day's.
+spec fn stay_among(passages: [Passage], ship: Ship, ships: [Ship]) -> Bool {
+  are_among(lineup_corrected(passages, ship), with_details(ships, ship))
+    and are_among(lineup_without(passages, [ship]), with_details(ships, ship))
+}
+
 pub proof fn all_are_booked(passages: [Passage]) {
   claim every passage in passages {
     every ship in passage.ships { bookings_in(passages, ship.id) > 0 }
@@ -295,4 +349,23 @@ spec fn lineup_with(passages: [Passage], ships: [Ship], spot: Spot) -> [[Ship]] 
 
 pub spec fn partners_at(passages: [Passage], spot: Spot) -> [Ship] {
   if spot.joins and passages.get(spot.index) is some(passage) { passage.ships } else { [] }
+}
+
+pub spec fn with_details(ships: [Ship], ship: Ship) -> [Ship] {
+  ships.map(it => if it.id == ship.id { ship } else { it })
+}
+
+spec fn lineup_corrected(passages: [Passage], ship: Ship) -> [[Ship]] {
+  passages.map(it => with_details(it.ships, ship))
+}
+
+spec fn all_fit_with(passages: [Passage], ship: Ship) -> Bool {
+  every passage in passages { may_share(passage.lane, with_details(passage.ships, ship)) }
+}
+
+spec fn is_misfit(reason: Refusal, passages: [Passage], ship: Ship) -> Bool {
+  any passage in passages {
+    times_listed(passage.ships, ship.id) > 0
+      and is_true_reason(reason, passage.lane, with_details(passage.ships, ship))
+  }
 }
