@@ -48,7 +48,8 @@ The ships of the set days and the season can't be changed.
 - **A change never loses or doubles a ship.** It alters no other ship's details, no limit, no opening
   level and no other day.
 - Cancel, closing the editor, changing another ship or removing this one drops what wasn't saved. A
-  new ship that was half typed is back in the form once the change is saved or dropped.
+  new ship that was half typed is back in the form once the change is saved or dropped. A length or
+  a beam that couldn't be read comes back blank, as it does when the editor is closed.
 
 These were left open, so they're choices:
 
@@ -160,9 +161,16 @@ And of plans, advice and days:
 - A practice day is passed just when it has ships, all are planned, and both totals are within their limits.
   If it isn't, the reason and its amount are true.
 - Every day's ships are 50 m or more, fit a lane and are differently named, whether it's set, made
-  up, entered or saved. A ship that keeps to the rules is never refused by a day that has room and
+  up, entered, changed or saved. A ship that keeps to the rules is never refused by a day that has room and
   an id left for it, and adding one never panics.
 - Adding or removing a ship changes nothing else about its day.
+- **Changing a ship never loses or doubles one,** and alters no other ship, limit or opening level of
+  its day. The ship gets just the details given. They're refused just when its size or its name breaks
+  the rules, however full the day is, and the day is then as it was.
+- **A changed ship keeps its place in the plan just when its passage still keeps the rule on sharing.**
+  Otherwise it alone leaves, for a true reason. The others keep their lanes, partners and order, and
+  the plan holds only the changed day's ships. That the page saves the day and the plan together, as
+  one step and with no other day touched, is only tested.
 - A plan that's read back holds only its day's own ships, and **a plan of those ships comes back the
   same from its ids.** A day comes back whole from its saved record. If that has bad ships, each
   good one whose name is its own is kept, and the rest are either kept or listed as left out.
@@ -214,7 +222,7 @@ And of any season, whether it was planned on the page or read from a save:
 - The season is saved apart, under the key "season", and a damaged save is read in the same way. It
   loses just the plans, holds or ships that can't be read or break a rule, and the season warns of it.
 - A day of the season panics if one of its ships is refused. Tests hold over each ship that can be.
-- A move's spot has to be in its lane.
+- A move's spot has to be in its lane, and a ship that's changed has to be in its day.
 
 ## What's only tested
 
@@ -225,6 +233,8 @@ And of any season, whether it was planned on the page or read from a save:
   practice days leave each other alone. Generated seasons are compared with the same lock keeper.
 - Where the water, gates and ships are while the day plays, and which reason the editor gives for a
   ship that it refuses.
+- The form while a ship is changed: what fills it, what drops the change, and that a half-typed ship
+  comes back.
 - Which suggestions follow the first, and that a ride in an empty drain is found when there is one,
   and leaves no more water in the chambers.
 - That the search finds any plan, and how good they are, since it can miss the best one. Tests show
