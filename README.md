@@ -127,85 +127,93 @@ The brief leaves these open, so they're choices:
 
 ## What's proved
 
-All but one of the claims are in site/src/rules/, which has no vars or views. These hold of the
-schedule of any plan, from any opening levels:
+The claims are in site/src/rules/, apart from one in site/src/app.stet.
 
-- **A ship enters only a chamber that stands at its own level.** Each lane starts from its own
-  opening level. Each fill or drain begins where the one before left the water, only once that's
-  over, and takes the time given above. No ship enters before it has arrived.
-- Each lane carries just the plan's passages for it, in order, so each planned ship goes through
-  once. An empty lockage is only made just before a passage that needs it. The rows that a lane is
-  drawn from hold each lockage once.
+**The lock,** for any plan and any opening levels:
+
+- **A ship enters only a chamber that stands at its own level,** and never before it has arrived.
 - **Ships share a passage only if they're going the same way and fit with clearance,** at the sizes
-  given above. No passage can exist that breaks this.
+  given above.
 - **Water use counts each draining exactly once, with or without a ship,** and counts nothing else.
-- **The water counted and the water left in the chambers add up to what they opened with and all
-  that their fills took from the lake.**
-- The total of waiting is each ship's wait added up, with every passage begun as soon as it can be.
-  No wait is negative, or more than the total.
-- Both totals, the water that carries no ship and the water left equal a separate reckoning from just
-  the plan and the opening levels (reckoning.stet).
+- Each lane starts at its opening level. Each fill or drain begins where the last left the water,
+  once that's over, and takes the time given above.
+- Each lane takes its passages in the plan's order, so each planned ship goes through once. An empty
+  fill or drain is only made just before a passage that needs it.
+- No water goes missing. What's counted and what's left in the chambers add up to what they opened
+  with and took from the lake.
+- Each passage begins as soon as it can. The waiting is the sum of the ships' waits, and none of those
+  is negative.
+- Both totals, the water that carries no ship and the water left agree with a second, separate way of
+  working them out (reckoning.stet).
 
-And of plans, advice and days:
+**Moves and advice:**
 
 - A move is accepted just when its ships may share there, and lands where it was aimed. The other
-  ships keep their lanes and order, none is in a plan twice, and a refused move changes nothing.
-  Its reason is true, and so is the amount by which it's too long.
-- A chamber's free room is the length of the longest ship that could join, if it suits in other ways.
-- A suggestion with an Apply button holds the plan that its move leads to. That saves water, changes
-  the totals and the water left by just the amounts that it carries, and leaves no ship out.
+  ships keep their lanes and order, and no ship is planned twice.
+- A refused move changes nothing. Its reason is true, and so is the amount by which it's too long.
+- A chamber's free room is the length of the longest ship that could still join.
+- A suggestion with an Apply button makes the move that it names, saves water and leaves no ship out.
+  It changes the totals and the water left by just what it says.
 - **If there's no suggestion, no single move would save water.** Otherwise none saves more than the
   first.
-- A ride in an empty drain that's hinted at takes no more water, and leaves less of it wasted.
-- Each whole plan that the search offers has all the day's ships, and costs what it says.
-- A practice day is passed just when it has ships, all are planned, and both totals are within their limits.
-  If it isn't, the reason and its amount are true.
-- Every day's ships are 50 m or more, fit a lane and are differently named, whether it's set, made
-  up, entered, changed or saved. A ship that keeps to the rules is never refused by a day that has room and
-  an id left for it, and adding one never panics.
-- Adding or removing a ship changes nothing else about its day.
-- **Changing a ship never loses or doubles one,** and alters no other ship, limit or opening level of
-  its day. The ship gets just the details given. They're refused just when its size or its name breaks
-  the rules, however full the day is, and the day is then as it was.
-- **A changed ship keeps its place in the plan just when its passage still keeps the rule on sharing.**
-  Otherwise it alone leaves, for a true reason. The others keep their lanes, partners and order, and
-  the plan holds only the changed day's ships. That the page saves the day and the plan together, as
-  one step and with no other day touched, is only tested.
-- A plan that's read back holds only its day's own ships, and **a plan of those ships comes back the
-  same from its ids.** A day comes back whole from its saved record. If that has bad ships, each
-  good one whose name is its own is kept, and the rest are either kept or listed as left out.
-- Bringing back an earlier version of a practice day, as Undo and Redo do, restores its saved plan,
-  ships and limits, and **changes no other day's.** That they pick the open day and the right version
-  is only tested.
-- The numbers above the chart of best plans are given places that are a set gap apart, in the order of
-  their points. That the text fits those places, and covers no other label, is only tested.
-- The function by which a made-up day replaces your own is only called once that day was found blank,
-  or the person said yes. This claim is in app.stet, and what counts as blank is only tested.
+- When the page hints that a ship could ride in an empty drain, that takes no more water, and wastes less.
+- Each plan that the search offers has all the day's ships, and costs what it says. That the search
+  keeps to the ships' true times, sizes and directions is only tested, and the cost rests on that.
+- The numbers above the chart of best plans are spaced apart, in the order of their points. That
+  their text covers nothing is only tested.
 
-And of any season, whether it was planned on the page or read from a save:
+**Days and their ships:**
+
+- A practice day is passed just when it has ships, all are planned, and both totals are within their
+  limits. If it isn't, the reason and its amount are true.
+- On every day, the ships are 50 m or more, fit a lane and have different names.
+- A new ship that keeps to the rules is accepted if the day has room. The one exception is a save
+  that was edited by hand to use up the ships' ids.
+- Adding or removing a ship alters no other ship's details, no limit and no opening level. That the
+  other ships keep their places in the plan is only tested.
+- **Changing a ship never loses or doubles one,** and alters no other ship, limit or opening level of
+  its day. The ship gets just the details given.
+- A change is refused just when the size or the name breaks the rules, however full the day is. The
+  day is then as it was.
+- **A changed ship keeps its place in the plan just when it still fits its passage.** Otherwise it
+  alone leaves, for a true reason, and the others keep their lanes, partners and order.
+- Undo and Redo on a practice day restore a version of its plan, ships and limits, and **change no
+  other day.** That it's the right version, of the open day, is only tested.
+- A made-up day replaces your own only if that's blank, or you said yes. Telling whether it's blank
+  is only tested.
+
+**The season,** whether it was planned on the page or read from a save:
 
 - **Each of the 48 ships is in exactly one day's arrivals or plan, once:** its own day's, or the next
   day's at 06:00 if it's held. That those 48 are the set days' ships is only tested.
-- **No chamber changes level overnight, and the season's counted water plus what Drought leaves equals
-  the first day's opening water plus all the fills.**
-- Each day's opening levels, allowance and totals equal a separate reckoning from just the plans, and
-  its waiting limit is the set one.
-- A day's verdict names the earliest day before it that has ships to plan. If there's none, it's
-  judged as a practice day is. The season is passed just when all five days are, and **a season that's
-  passed has spent no more than its 2,900 ML.** The amount to spare is true.
-- At most three ships are held, none twice and none from Drought. A hold is refused just when one of
-  the reasons applies, or the ship isn't on that day. It's given the first, and changes nothing.
-- A hold or a Bring back leaves its ship in no plan, and every other ship with its day, lane, partners
-  and order. Setting one day's plan changes no other's, and no hold.
-- For any other plan of a day's ships, the change in what the later days would count is true. That
-  the page asks this of each suggestion's plan is only tested.
-- A season comes back the same from its saved record.
+- **No chamber changes level overnight.** The water counted over the season and the water that Drought
+  leaves add up to what the first day opened with and all the fills.
+- Each day's opening levels, allowance and totals are those that the plans lead to, and its waiting
+  limit is the set one.
+- A day's verdict names the earliest unfinished day before it. If there's none, it's judged as a
+  practice day is. Telling whether an earlier day is unfinished is only tested.
+- The season is passed just when all five days are, and **a season that's passed has drained no more
+  than its 2,900 ML.** The amount to spare is true.
+- At most three ships are held, none twice and none from Drought. A hold is refused just when it
+  would break that, or the ship isn't on that day. A refusal gives the first reason, and changes nothing.
+- A hold or a Bring back takes its ship out of the plan. Every other ship keeps its day, lane,
+  partners and order.
+- Planning one day changes no other day's passages, and no hold.
+- The amount by which a suggestion changes the later days' water is true.
+
+**Saving:**
+
+- **A plan, a day of your own and a season each come back as they were saved.** Writing them to the
+  browser as text, and reading that text, is only tested.
+- A plan that's read back holds only its own day's ships.
+- If a saved day has bad ships, each good one with a name of its own is kept. Any ship that's left
+  out for its size or name is listed.
 
 ### Where the proofs stop
 
-- They end at the values that the rules return. That the page gives them the open day and its plan,
-  and draws their answers, is only tested.
-- Most are about calls that return. They don't rule out a panic, such as an overflow.
+- They cover the rules' answers, and not the page around them. It's only tested that the page asks
+  about the right day and plan, draws the answers, and saves each change as one step on that day alone.
+- Most don't rule out a panic, which is an error that stops the action, such as a number too large to hold.
 - Which names count as the same is left to Stet's `unicode.name_key`. A name that's entered also
   has to differ by more than its spacing or invisible characters, and finding those is only tested.
   Letters that look alike, such as a Latin and a Greek A, count as different.
