@@ -1,5 +1,5 @@
 import test_tabs { BrowserTab, css, open_tab, wait }
-import ../steps { arrivals, finish_first_day, put, ship, ships_in, two_going_up }
+import ../steps { arrivals, finish_first_day, put, ship, ships_in, totals, two_going_up }
 
 with test_tabs
 
@@ -149,4 +149,89 @@ test "a lifted passage goes to a lane from a click anywhere down its list" {
     expect ships_in(tab, "wide").has("Marigold")
     tab.click("Undo")
   }
+}
+
+fn top_of(tab: BrowserTab, target: Str) -> F64 { tab.bounding_box(target).y }
+fn strip_top(tab: BrowserTab) -> F64 { top_of(tab, css("#arrivals")) }
+
+fn cost(tab: BrowserTab) -> Text { totals(tab)[..2].map(it => it.cut(' ').0).join(" and ") }
+
+// Scrolls the page until the target's lower edge is this far from the top of the window.
+fn bring_to(tab: BrowserTab, target: Str, y: F64) {
+  box = tab.bounding_box(target)
+  tab.scroll_by(css("#water"), 0.0, box.y + box.height - y)
+  moved = tab.bounding_box(target)
+  expect (moved.y + moved.height - y).abs() < 2.0
+}
+
+fn osprey_above_strip(width: Int, height: Int) -> BrowserTab {
+  tab = two_going_up()
+  tab.resize(width, height)
+  bring_to(tab, css("#ship-1"), F64(height) - tab.bounding_box(css("#arrivals")).height - 4.0)
+  tab
+}
+
+type Tool = mouse | finger
+
+// These go by the window, since a step that names an element first scrolls it into view.
+fn press(tab: BrowserTab, tool: Tool, at: Point) {
+  y = at.y - top_of(tab, css("body"))
+  if tool == :finger {
+    tab.finger_down(css("body"), at.x, y)
+  } else {
+    tab.point_at(css("body"), at.x, y)
+    tab.pointer_down()
+  }
+}
+
+fn slide(tab: BrowserTab, tool: Tool, to: Point) {
+  y = to.y - top_of(tab, css("body"))
+  if tool == :finger {
+    tab.finger_move(css("body"), to.x, y)
+  } else {
+    tab.point_at(css("body"), to.x, y)
+  }
+}
+
+fn release(tab: BrowserTab, tool: Tool) {
+  if tool == :finger { tab.finger_up() } else { tab.pointer_up() }
+}
+
+fn middle_of(tab: BrowserTab, target: Str) -> Point {
+  box = tab.bounding_box(target)
+  Point { x: box.x + box.width / 2.0, y: box.y + box.height / 2.0 }
+}
+
+// A finger has to rest on a ship to lift it.
+fn lift(tab: BrowserTab, tool: Tool, target: Str) {
+  press(tab, tool, middle_of(tab, target))
+  wait(400ms)
+}
+
+test "a slow tap, or a click that slips, leaves a ship that's just above the strip in the plan" {
+  set_time_limit(120s)
+  (width, height, tool) = each((390, 844, Tool.finger), (820, 700, :finger), (1024, 700, :mouse))
+  tab = osprey_above_strip(width, height)
+  osprey = css("#ship-1")
+  top = top_of(tab, osprey)
+  start = Point { ..middle_of(tab, osprey), y: strip_top(tab) - 25.0 }
+  for time in [150ms, 400ms, 3s] {
+    press(tab, tool, start)
+    if tool == :mouse { slide(tab, tool, Point { ..start, x: start.x + 6.0 }) }
+    wait(time)
+    release(tab, tool)
+    expect ships_in(tab, "narrow") == ["Marigold", "Osprey"] and cost(tab) == "120 and 20"
+    expect tab.is_disabled("Undo") and top_of(tab, osprey) == top
+    tab.press("escape")
+  }
+}
+
+test "a ship that's carried down onto the strip goes back to the arrivals" {
+  tab = osprey_above_strip(390, 844)
+  strip = middle_of(tab, css("#arrivals"))
+  lift(tab, :finger, css("#ship-1"))
+  slide(tab, :finger, strip)
+  expect tab.texts(css(".aimed")) == ["Send Osprey back"]
+  tab.finger_up()
+  expect arrivals(tab)[0] == "Osprey" and cost(tab) == "0 and 0"
 }
