@@ -1,5 +1,10 @@
+import random
 import test_tabs { BrowserTab, css, open_tab, wait }
-import ../steps { arrivals, finish_first_day, put, ship, ships_in, totals, two_going_up }
+import ../rules/season_helpers { passing_season }
+import ../steps {
+  arrivals, finish_first_day, go_to, go_to_day, hold_over, open_season, plan_lane, put, ship,
+  ships_in, totals, two_going_up,
+}
 
 with test_tabs
 
@@ -159,15 +164,14 @@ fn cost(tab: BrowserTab) -> Text { totals(tab)[..2].map(it => it.cut(' ').0).joi
 // Scrolls the page until the target's lower edge is this far from the top of the window.
 fn bring_to(tab: BrowserTab, target: Str, y: F64) {
   box = tab.bounding_box(target)
-  tab.scroll_by(css("#water"), 0.0, box.y + box.height - y)
-  moved = tab.bounding_box(target)
-  expect (moved.y + moved.height - y).abs() < 2.0
+  tab.scroll_by(css("body"), 0.0, box.y + box.height - y)
 }
 
 fn osprey_above_strip(width: Int, height: Int) -> BrowserTab {
   tab = two_going_up()
   tab.resize(width, height)
   bring_to(tab, css("#ship-1"), F64(height) - tab.bounding_box(css("#arrivals")).height - 4.0)
+  expect (strip_top(tab) - top_of(tab, css("#ship-1")) - 82.0 - 4.0).abs() < 1.0
   tab
 }
 
@@ -234,4 +238,67 @@ test "a ship that's carried down onto the strip goes back to the arrivals" {
   expect tab.texts(css(".aimed")) == ["Send Osprey back"]
   tab.finger_up()
   expect arrivals(tab)[0] == "Osprey" and cost(tab) == "0 and 0"
+}
+
+// Each has shared passages. In the season, the arrivals also list a ship that's held over.
+fn busy_board(is_season: Bool, width: Int, height: Int) -> BrowserTab {
+  tab = if is_season { open_season(passing_season()) } else { two_going_up() }
+  if is_season {
+    go_to_day(tab, 2)
+    hold_over(tab, "Papaya")
+  } else {
+    go_to(tab, "Small craft")
+    plan_lane(tab, "narrow", "Pipit + Coral, Papaya")
+    plan_lane(tab, "wide", "Tamarind + Sorrel, Heron")
+  }
+
+  tab.resize(width, height)
+  tab
+}
+
+// The top and the bottom of the part of the window in which the lanes can be seen.
+fn clear_part(tab: BrowserTab, width: Int, height: Int) -> (F64, F64) {
+  if width >= 1160 or height < 520 { return (0.0, F64(height)) }
+  (tab.bounding_box(css("#totals")).height, F64(height) - tab.bounding_box(css("#arrivals")).height)
+}
+
+fn all_saved(tab: BrowserTab) -> List<Text?> {
+  [tab.stored(:local, "desk"), tab.stored(:local, "season")]
+}
+
+// Each run opens a browser, so there are just a few, from seeds.
+test "no press that ends where it began changes a plan, and none that stays there scrolls" {
+  set_time_limit(120s)
+  (width, height) = each((390, 844), (820, 700), (1024, 700), (844, 390), (1280, 600))
+  is_season = each(false, true)
+  var dice = random.new(width + Int(is_season))
+  tab = busy_board(is_season, width, height)
+  (top, bottom) = clear_part(tab, width, height)
+  saved = all_saved(tab)
+  for _ in 0..10 {
+    things = css(if dice.chance(0.7) { ".aboard" } else { ".sortable-handle" })
+    which = dice.below(tab.count(things))
+    tool = Tool.all[dice.below(2)]
+
+    // The press is at the top or the bottom of the thing, and near an edge of what can be seen.
+    within = if dice.chance(0.5) { 2.0 } else { tab.bounding_boxes(things)[which].height - 2.0 }
+    margin = 8.0 + F64(dice.below(30))
+    wanted = if dice.chance(0.3) { top + margin } else { bottom - margin }
+    tab.scroll_by(css("body"), 0.0, tab.bounding_boxes(things)[which].y + within - wanted)
+    box = tab.bounding_boxes(things)[which]
+    start = Point { x: box.x + box.width / 2.0, y: box.y + within }
+    expect top < start.y < bottom
+
+    press(tab, tool, start)
+    wait([100ms, 400ms][dice.below(2)])
+    strays = dice.chance(0.3)
+    if strays { slide(tab, tool, Point { x: start.x + 60.0, y: start.y }) }
+    (right, down) = [(0.0, 0.0), (6.0, 0.0), (0.0, 6.0), (0.0, -6.0), (-6.0, 6.0)][dice.below(5)]
+    slide(tab, tool, Point { x: start.x + right, y: start.y + down })
+    wait(500ms)
+    release(tab, tool)
+    expect all_saved(tab) == saved
+    expect strays or tab.bounding_boxes(things)[which] == box
+    tab.press("escape")
+  }
 }
