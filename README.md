@@ -16,6 +16,8 @@ tried in Chromium.
 - Drag a ship from **Arrivals** to a lane: between passages for one of its own, or onto a passage to
   share it. Or choose the ship and then its place, by clicks or by keys. Each place says what it
   would cost, or why it's refused. A passage's dotted handle moves all of it.
+- **A drop does only what the page showed before letting go.** A press that's within 10 px of where it
+  began aims at nothing and scrolls nothing, however long it lasts.
 - The page puts in the empty fills and drains. Get every ship through within the day's **water
   allowance** and its **limit on waiting**.
 - **Ways to save water** offers single moves. **What water buys** searches for whole plans, and

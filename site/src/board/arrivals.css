@@ -34,10 +34,15 @@ small { color: var(--muted-foreground); font-size: 0.75rem }
 }
 .send-back { border-color: var(--primary); color: var(--primary-text) }
 .send-back:is(:hover, .aimed) { background: var(--primary); color: var(--primary-foreground) }
+.send-back + .tray { display: none }
 
 /* On a small screen, the arrivals are a strip along the bottom. */
 @media (width < 1160px) {
   header { display: flex; align-items: baseline; gap: 10px }
   ul { grid-auto-columns: 12.75rem; grid-auto-flow: column; margin-top: 0 }
   .tray { padding: 0.5rem }
+
+  /* In a drag this lies over the strip, which would otherwise grow and come under the pointer. */
+  .target { position: absolute; inset: 0; z-index: 1; height: auto; background: var(--background) }
+  .target + .tray { display: block }
 }

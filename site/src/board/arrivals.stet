@@ -26,6 +26,7 @@ pub view Arrivals() {
       if hand.held is some(ship) and desk.plan.has(ship.id) {
         <button
           class="plain tray send-back"
+          class.target={drag.is_dragging}
           class.aimed={drag.aim == :arrivals}
           on.click={
             hand.send_back()
@@ -34,9 +35,8 @@ pub view Arrivals() {
         >
           "Send {ship.name} back"
         </button>
-      } else if @ships.is_empty() {
-        <p class="tray">"No ship is left to plan."</p>
       }
+      if @ships.is_empty() { <p class="tray">"No ship is left to plan."</p> }
       <HoldOver/>
       <HeldShips/>
     </div>

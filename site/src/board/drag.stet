@@ -11,7 +11,13 @@ import ./spots
 
 pub type Aim = nowhere | arrivals | spot(Spot)
 
+// A press that's within this many pixels of where it began has only slipped.
+const slip = 10.0
+
+// The page shows this, and a drop does just this.
 pub var aim = Aim.nowhere
+
+var pressed_at = Point { x: 0.0, y: 0.0 }
 
 live gesture = dragging.drag<Ship>(
   on.lift: hand.pick_up(value),
@@ -22,25 +28,40 @@ live gesture = dragging.drag<Ship>(
 
 pub live is_dragging = @gesture.is_lifted
 
-pub fn begin(ship: Ship, press: EventHandle) { @gesture.begin(ship, press) }
+live is_at_start =
+  (@gesture.pointer.x - @pressed_at.x).hypot(@gesture.pointer.y - @pressed_at.y) <= slip
+
+pub fn begin(ship: Ship, press: PointerEvent) {
+  if @gesture.begin(ship, press.handle) {
+    @pressed_at = Point { x: press.client_x, y: press.client_y }
+  }
+}
 
 // The page scrolls when the ship is held near its edge, which brings other spots under the pointer.
 task scroll_along {
   run while @is_dragging
 
+  // The spots weren't yet drawn when the ship was lifted.
+  take_aim()
+
   var last_frame = await Window.next_frame()
   loop {
     now = await Window.next_frame()
-    if @aim != :arrivals { @gesture.scroll_near_edges(document.body, now - last_frame) }
+    if @aim != :arrivals and not @is_at_start {
+      @gesture.scroll_near_edges(document.body, now - last_frame)
+    }
+
     last_frame = now
     take_aim()
   }
 }
 
-fn take_aim() { @aim = aim_at(@gesture.pointer) }
+fn take_aim() {
+  @aim = if @is_at_start { :nowhere } else { aim_at(@gesture.pointer) }
+}
 
 fn drop() {
-  match aim_at(@gesture.pointer) {
+  match @aim {
     :spot(spot) => hand.put_at(spot)
     :arrivals => hand.send_back()
     :nowhere => {}

@@ -11,7 +11,7 @@ pub view ShipButton(ship: Ship, children: view(), ...button) {
     class="plain ship from-{ship.from.name}"
     aria-pressed={hand.is_holding(ship)}
     on.click={choose(ship, event)}
-    on.pointerdown={drag.begin(ship, event.handle)}
+    on.pointerdown={drag.begin(ship, event)}
     on.touchmove={if drag.is_dragging { event.prevent_default() }}
     ...
   >
