@@ -302,3 +302,37 @@ test "no press that ends where it began changes a plan, and none that stays ther
     tab.press("escape")
   }
 }
+
+// Each lane's passages, such as "Wren and Juniper".
+fn lineup(tab: BrowserTab) -> List<List<Text>> {
+  Lane.all.map(lane => {
+    rows = "#lane-{lane.name} .sortable-row"
+    List.filled_by(tab.count(css(rows)), at => {
+      tab.texts(css("{rows}:nth-of-type({at + 1}) .ship strong")).join(" and ")
+    })
+  })
+}
+
+test "a passage that's dropped on the arrivals goes back whole, and on the title stays put" {
+  tab = two_going_up()
+  tab.resize(1400, 900)
+  plan_lane(tab, "wide", "Wren + Juniper")
+  expect cost(tab) == "320 and 35"
+  lift(tab, :mouse, "Move the passage of Wren and Juniper")
+  slide(tab, :mouse, middle_of(tab, ship("Calypso")))
+  shown = tab.texts(css(".aimed"))
+  tab.pointer_up()
+  expect arrivals(tab) == ["Calypso", "Atlas", "Wren", "Juniper"]
+  expect ships_in(tab, "narrow") == ["Marigold", "Osprey"] and cost(tab) == "120 and 20"
+  expect shown == ["Send Wren and Juniper back"]
+
+  tab.click("Undo")
+  expect ships_in(tab, "wide") == ["Wren", "Juniper"] and cost(tab) == "320 and 35"
+  before = lineup(tab)
+  lift(tab, :mouse, "Move the passage of Osprey")
+  slide(tab, :mouse, middle_of(tab, css("h1")))
+  tab.pointer_up()
+  expect lineup(tab) == before and tab.is_enabled("Redo")
+  tab.click("Undo")
+  expect ships_in(tab, "wide") == ["Wren"]
+}
