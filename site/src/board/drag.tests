@@ -1,6 +1,8 @@
 import random
 import test_tabs { BrowserTab, css, open_tab, wait }
-import ../rules/season_helpers { passing_season }
+import ../rules/schedule { Cost }
+import ../words
+import ../rules/season_helpers { named, passing_season }
 import ../steps {
   arrivals, finish_first_day, go_to, go_to_day, hold_over, open_season, plan_lane, put, ship,
   ships_in, totals, two_going_up,
@@ -303,12 +305,12 @@ test "no press that ends where it began changes a plan, and none that stays ther
   }
 }
 
-// Each lane's passages, such as "Wren and Juniper".
+// Each lane's passages, such as "Wren + Juniper".
 fn lineup(tab: BrowserTab) -> List<List<Text>> {
   Lane.all.map(lane => {
     rows = "#lane-{lane.name} .sortable-row"
     List.filled_by(tab.count(css(rows)), at => {
-      tab.texts(css("{rows}:nth-of-type({at + 1}) .ship strong")).join(" and ")
+      tab.texts(css("{rows}:nth-of-type({at + 1}) .ship strong")).join(" + ")
     })
   })
 }
@@ -335,4 +337,64 @@ test "a passage that's dropped on the arrivals goes back whole, and on the title
   expect lineup(tab) == before and tab.is_enabled("Redo")
   tab.click("Undo")
   expect ships_in(tab, "wide") == ["Wren"]
+}
+
+fn is_in(tab: BrowserTab, selector: Str, point: Point) -> Bool {
+  tab.bounding_boxes(css(selector))
+    .any(box => box.x <= point.x <= box.x + box.width and box.y <= point.y <= box.y + box.height)
+}
+
+fn figures(tab: BrowserTab) -> Cost {
+  both = tab.texts(css("#water b, #waiting b")).filter_map(it => it.replace(",", "").to_int())
+  Cost { water: both[0], waiting: both[1] }
+}
+
+test "wherever a ship or a passage is dropped, it does what that place means and the page showed" {
+  set_time_limit(120s)
+  (width, height, is_season) = each((390, 844, true), (1024, 800, false), (1400, 900, true))
+  var dice = random.new(width)
+  tab = busy_board(is_season, width, height)
+  for _ in 0..14 {
+    (before, waiting, old_cost) = (lineup(tab), arrivals(tab), figures(tab))
+    passages = before[0] + before[1]
+    passage = passages[dice.below(passages.size)]
+    is_whole = dice.chance(0.7)
+    aboard = passage.split_text(" + ").list()
+    carried = if is_whole { aboard[..] } else { aboard[..1] }
+    called = words.names(carried.map(named))
+    target = if is_whole { "Move the passage of {called}" } else { ship(called) }
+    tool = Tool.all[dice.below(2)]
+    bring_to(tab, target, 400.0)
+    lift(tab, tool, target)
+
+    // These points are all too far from an edge for the page to scroll.
+    end = if dice.chance(0.3) {
+      Point { ..middle_of(tab, css("#arrivals")), y: max(300.0, strip_top(tab) + 40.0) }
+    } else {
+      Point { x: F64(dice.below(width)), y: F64(100 + dice.below(height - 360)) }
+    }
+
+    slide(tab, tool, end)
+    is_on_arrivals = is_in(tab, "#arrivals", end)
+    is_on_lane = is_in(tab, ".lane", end) and not is_in(tab, "#totals", end)
+    (shown, is_refused) = (tab.texts(css(".aimed")), tab.count(css(".aimed.refused")) > 0)
+    release(tab, tool)
+
+    after = lineup(tab)
+    if is_on_arrivals {
+      expect arrivals(tab).filter(name => not carried.has(name)) == waiting
+      expect arrivals(tab).size == waiting.size + carried.size
+      expect shown == ["Send {called} back"]
+    } else if not is_on_lane or is_refused or shown.is_empty() {
+      expect after == before and shown.size == Int(is_refused)
+    } else {
+      expect shown[0].ends_with(words.change(figures(tab).minus(old_cost)))
+      expect arrivals(tab) == waiting
+      expect not is_whole or (after[0] + after[1]).sorted() == passages.sorted()
+    }
+
+    tab.press("escape")
+    if after != before { tab.press("ctrl+z") }
+    expect lineup(tab) == before
+  }
 }
