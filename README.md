@@ -16,6 +16,9 @@ tried in Chromium.
 - Drag a ship from **Arrivals** to a lane: between passages for one of its own, or onto a passage to
   share it. Or choose the ship and then its place, by clicks or by keys. Each place says what it
   would cost, or why it's refused. A passage's dotted handle moves all of it.
+- **A passage that's dragged to Arrivals sends all its ships back,** in one step of Undo. Dropped on
+  another passage, it takes that one's place in the order, and doesn't join it. A ship or a passage
+  that's dropped outside the lanes and Arrivals stays where it was.
 - **A drop does only what the page showed before letting go.** A press that's within 10 px of where it
   began aims at nothing and scrolls nothing, however long it lasts.
 - The page puts in the empty fills and drains. Get every ship through within the day's **water
@@ -255,8 +258,8 @@ The claims are in site/src/rules/, apart from one in site/src/app.stet.
 
 The page uses the starter's look, extra/sortable, extra/data_table, extra/undo, icons, and the
 widgets for tabs, dialogs, toasts, tooltips and shortcuts. Whole passages are the rows of a sortable
-board. Single ships aren't, since a ship can land in a passage as well as between two, so they use
-that package's `dragging` under this page's own markup. The editor's choices are short and plain, so
+board, which moves them by clicks and keys. Drags use that package's `dragging` under this page's own
+markup, since a board can't drop a ship into a passage, or a passage anywhere but in a lane. The editor's choices are short and plain, so
 they're the browser's selects and not widgets/menus. The charts are drawn by hand in SVG.
 
 Stet reads the editor's figures, and the page rewords its "This isn't valid." through `notices`, by

@@ -4,7 +4,7 @@ import widgets/tabs
 import widgets/toasts
 import widgets/tooltips
 import ./board/arrivals { Arrivals }
-import ./board/drag { CarriedShip }
+import ./board/drag { CarriedShips }
 import ./board/lanes { Lanes }
 import ./day_editor { RefusedFigures }
 import ./desk
@@ -43,7 +43,7 @@ view Page() {
         }
       </tabs.Panel>
     </main>
-    <CarriedShip/>
+    <CarriedShips/>
     <dialog.ConfirmDialog/>
     <toasts.ToastList/>
     <tooltips.Tooltips/>

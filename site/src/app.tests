@@ -29,6 +29,7 @@ test "the help gives each lane's figures" {
   expect tab.is_visible("Each chamber opens where the day before's plan leaves it.")
   expect tab.has_text(css("dialog"), "at 06:00, and waits from then. The season has 3 holds.")
   expect tab.has_text(css("dialog"), "open Ships and limits and press Change beside a ship.")
+  expect tab.has_text(css("dialog"), "A passage that's dropped on another doesn't join it")
   tab.click("Close")
   expect tab.count(css("dialog")) == 0
 }

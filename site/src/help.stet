@@ -44,7 +44,9 @@ pub view Help(on.close) {
     <p>
       "Drag a ship between passages, onto one to share it, or back to the arrivals. Or choose the "
       "ship and then its place, by clicking or with Tab and Enter. A passage's dotted handle moves "
-      "all of it."
+      "all of it, to another place in the lanes, or by dragging back to the arrivals. A passage that's "
+      "dropped on another doesn't join it, so move the ships one at a time to share. Whatever is "
+      "dropped outside the lanes and the arrivals stays where it was."
     </p>
     <h3>"Changing a ship"</h3>
     <p>

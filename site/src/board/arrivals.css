@@ -33,6 +33,7 @@ small { color: var(--muted-foreground); font-size: 0.75rem }
   text-align: center;
 }
 .send-back { border-color: var(--primary); color: var(--primary-text) }
+.target { position: sticky; bottom: 0; background: var(--background) }
 .send-back:is(:hover, .aimed) { background: var(--primary); color: var(--primary-foreground) }
 .send-back + .tray { display: none }
 
@@ -43,6 +44,6 @@ small { color: var(--muted-foreground); font-size: 0.75rem }
   .tray { padding: 0.5rem }
 
   /* In a drag this lies over the strip, which would otherwise grow and come under the pointer. */
-  .target { position: absolute; inset: 0; z-index: 1; height: auto; background: var(--background) }
+  .target { position: absolute; inset: 0; z-index: 1; height: auto; box-shadow: -4px 0 var(--background), 4px 0 var(--background) }
   .target + .tray { display: block }
 }

@@ -23,7 +23,7 @@ pub view Arrivals() {
       <ul>
         for ship in @ships { <li><Arrival ship={ship}/></li> }
       </ul>
-      if hand.held is some(ship) and desk.plan.has(ship.id) {
+      if hand.ships.first() is some(ship) and desk.plan.has(ship.id) {
         <button
           class="plain tray send-back"
           class.target={drag.is_dragging}
@@ -33,7 +33,7 @@ pub view Arrivals() {
             spots.keep_focus_on(ship, event)
           }
         >
-          "Send {ship.name} back"
+          "Send {words.names(hand.ships)} back"
         </button>
       }
       if @ships.is_empty() { <p class="tray">"No ship is left to plan."</p> }

@@ -1,12 +1,12 @@
-// Carries the ship in hand with the pointer, and puts it where it's dropped.
+// Carries a ship or a passage with the pointer, and puts it where it's dropped.
 import browser
 import page
 import extra/sortable/dragging { Point }
 import ../desk
-import ../rules/canal { Lane, Ship }
+import ../rules/canal { Lane }
 import ../rules/plan { Spot }
 import ../ship_shape { ShipPicture }
-import ./hand
+import ./hand { Load }
 import ./spots
 
 pub type Aim = nowhere | arrivals | spot(Spot)
@@ -19,8 +19,8 @@ pub var aim = Aim.nowhere
 
 var pressed_at = Point { x: 0.0, y: 0.0 }
 
-live gesture = dragging.drag<Ship>(
-  on.lift: hand.pick_up(value),
+live gesture = dragging.drag<Load>(
+  on.lift: take_up(value),
   on.follow: take_aim(),
   on.drop: drop(),
   on.cancel: finish(),
@@ -31,17 +31,23 @@ pub live is_dragging = @gesture.is_lifted
 live is_at_start =
   (@gesture.pointer.x - @pressed_at.x).hypot(@gesture.pointer.y - @pressed_at.y) <= slip
 
-pub fn begin(ship: Ship, press: PointerEvent) {
-  if @gesture.begin(ship, press.handle) {
+pub fn begin(load: Load, press: PointerEvent) {
+  if @gesture.begin(load, press.handle, on_handle: load is :passage(_)) {
     @pressed_at = Point { x: press.client_x, y: press.client_y }
   }
 }
 
-// The page scrolls when the ship is held near its edge, which brings other spots under the pointer.
+fn take_up(take load: Load) {
+  // Letting go mustn't click the handle, which would lift the passage again.
+  if load is :passage(_) { @gesture.capture_in(document.body) }
+  hand.pick_up(load)
+}
+
+// The page scrolls when the load is held near its edge, which brings other spots under the pointer.
 task scroll_along {
   run while @is_dragging
 
-  // The spots weren't yet drawn when the ship was lifted.
+  // The spots weren't yet drawn when the load was lifted.
   take_aim()
 
   var last_frame = await Window.next_frame()
@@ -84,7 +90,15 @@ fn aim_at(pointer: Point) -> Aim {
   lane = Lane.all.first_where(it => is_over("lane-{it.name}", pointer)) else return :nowhere
   near = desk.plan.spots(lane).filter_map(spot => (spot, try rise_to(spots.id_of(spot), pointer)))
   (nearest, _) = near.min_by(it => it.1) else return :nowhere
-  :spot(nearest)
+  :spot(if hand.has_passage { in_place_of(nearest) } else { nearest })
+}
+
+// A passage that's over another takes its place, so it goes after one that's later in its own lane.
+fn in_place_of(spot: Spot) -> Spot {
+  if not spot.joins or hand.is_already_at(spot) { return spot }
+  ahead = desk.plan.passages(spot.lane)[..spot.index]
+  is_later = ahead.any(passage => passage.ships == hand.ships)
+  Spot { lane: spot.lane, index: spot.index + Int(is_later) }
 }
 
 fn is_over(id: Str, pointer: Point) -> Bool {
@@ -98,15 +112,12 @@ fn rise_to(id: Str, pointer: Point) -> Int? {
   max(0.0, max(box.y - pointer.y, pointer.y - box.y - box.height)).round().to_int()
 }
 
-pub view CarriedShip() {
-  if @is_dragging and hand.held is some(ship) {
-    <div
-      class="carried"
-      style.left="{@gesture.pointer.x}px"
-      style.top="{@gesture.pointer.y}px"
-      style.width="{ship.length * 4 / 5}px"
-    >
-      <ShipPicture ship={ship}/>
+pub view CarriedShips() {
+  if @is_dragging and not hand.ships.is_empty() {
+    <div class="carried" style.left="{@gesture.pointer.x}px" style.top="{@gesture.pointer.y}px">
+      for ship in hand.ships {
+        <div style.width="{ship.length * 4 / 5}px"><ShipPicture ship={ship}/></div>
+      }
     </div>
   }
 }

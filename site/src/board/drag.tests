@@ -290,6 +290,7 @@ test "no press that ends where it began changes a plan, and none that stays ther
     box = tab.bounding_boxes(things)[which]
     start = Point { x: box.x + box.width / 2.0, y: box.y + within }
     expect top < start.y < bottom
+    page_top = top_of(tab, css("body"))
 
     press(tab, tool, start)
     wait([100ms, 400ms][dice.below(2)])
@@ -300,7 +301,7 @@ test "no press that ends where it began changes a plan, and none that stays ther
     wait(500ms)
     release(tab, tool)
     expect all_saved(tab) == saved
-    expect strays or tab.bounding_boxes(things)[which] == box
+    expect strays or top_of(tab, css("body")) == page_top
     tab.press("escape")
   }
 }
@@ -397,4 +398,18 @@ test "wherever a ship or a passage is dropped, it does what that place means and
     if after != before { tab.press("ctrl+z") }
     expect lineup(tab) == before
   }
+}
+
+test "a passage that's dropped on another takes its place, and doesn't join it" {
+  (moved, onto, lanes) = each(
+    ("Wren", "Juniper", "Marigold, Osprey; Juniper, Wren"),
+    ("Juniper", "Wren", "Marigold, Osprey; Juniper, Wren"),
+    ("Wren", "Osprey", "Marigold, Wren, Osprey; Juniper"),
+  )
+  tab = two_going_up()
+  plan_lane(tab, "wide", "Wren, Juniper")
+  lift(tab, :mouse, "Move the passage of {moved}")
+  slide(tab, :mouse, middle_of(tab, ship(onto)))
+  tab.pointer_up()
+  expect lineup(tab).map(it => it.join(", ")).join("; ") == lanes
 }

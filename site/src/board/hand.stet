@@ -1,4 +1,4 @@
-// The ship that the scheduler has picked up, and what putting it down would do.
+// The ship or the passage that the scheduler has picked up, and what putting it down would do.
 import widgets/toasts
 import ../desk
 import ../replay/playback
@@ -9,49 +9,60 @@ import ../words
 
 pub type Preview = allowed(change: Cost) | refused(reason: Text)
 
-pub var held: Ship? = none
+// A passage is only in hand while it's dragged, and never joins another.
+pub type Load = ship(Ship) | passage(List<Ship>)
 
-// The ship in hand belongs to the board as it was, so it's let go if anything else changes that.
+var load: Load? = none
+
+pub live held: Ship? = if @load is some(:ship(ship)) { ship } else { none }
+pub live has_passage = @load is some(:passage(_))
+
+pub live ships: List<Ship> = match @load {
+  some(:ship(ship)) => [ship]
+  some(:passage(aboard)) => aboard
+  none => []
+}
+
+// What's in hand belongs to the board as it was, so it's let go if anything else changes that.
 task let_go_at_changes {
   restart on desk.day, desk.plan
 
   let_go()
 }
 
-pub fn is_holding(ship: Ship) -> Bool { @held?.id == ship.id }
-pub fn pick_up(ship: Ship) { @held = ship }
-pub fn let_go() { @held = none }
+pub fn is_holding(ship: Ship) -> Bool { @ships.any(it => it.id == ship.id) }
+pub fn pick_up(take lifted: Load) { @load = lifted }
+pub fn let_go() { @load = none }
 
-pub fn is_already_at(ship: Ship, spot: Spot) -> Bool {
-  spot.joins and desk.plan.ships_at(spot).has(ship)
+pub fn is_already_at(spot: Spot) -> Bool {
+  spot.joins and desk.plan.ships_at(spot).any(ship => is_holding(ship))
 }
 
-pub fn preview(ship: Ship, spot: Spot) -> Preview {
-  moved = plan_with([ship], spot) catch reason { return :refused(words.refusal(reason, spot.lane)) }
+pub fn preview(spot: Spot) -> Preview {
+  moved = plan_with(@ships, spot) catch reason { return :refused(words.refusal(reason, spot.lane)) }
   :allowed(Schedule(moved, desk.day.opening).cost().minus(desk.cost))
 }
 
 // A ship that's refused stays in hand, so that another spot can be tried.
 pub fn put_at(spot: Spot) {
-  ship = @held else return
-  if is_already_at(ship, spot) { let_go() } else { move([ship], spot) }
+  if @ships.is_empty() { return }
+  if is_already_at(spot) { let_go() } else { move(@ships, spot) }
 }
 
-pub fn move(ships: [Ship], spot: Spot) {
-  moved = plan_with(ships, spot) catch reason {
-    toasts.show("{words.names(ships)} can't go there. {words.refusal(reason, spot.lane)}.")
+pub fn move(moving: [Ship], spot: Spot) {
+  moved = plan_with(moving, spot) catch reason {
+    toasts.show("{words.names(moving)} can't go there. {words.refusal(reason, spot.lane)}.")
     return
   }
 
   desk.adopt(moved)
-  playback.follow(ships[0], spot.lane)
+  playback.follow(moving[0], spot.lane)
   let_go()
 }
 
 pub fn send_back() {
-  ship = @held else return
   var rest = desk.plan
-  rest.remove([ship])
+  rest.remove(@ships)
   desk.adopt(rest)
   let_go()
 }
@@ -66,8 +77,8 @@ pub fn hold_over() {
   let_go()
 }
 
-fn plan_with(ships: [Ship], spot: Spot) -> Plan {
+fn plan_with(moving: [Ship], spot: Spot) -> Plan {
   var moved = desk.plan
-  moved.place(ships, spot)
+  moved.place(moving, spot)
   moved
 }

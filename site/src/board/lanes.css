@@ -15,6 +15,7 @@
   margin: 0;
   padding: 6px 8px;
 }
+.grip { position: absolute; inset: -1px }
 
 /* A gap is always there, so that nothing shifts under the pointer when a ship is picked up. */
 .gap { position: relative; height: 20px; margin: 3px 0 }

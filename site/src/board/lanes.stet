@@ -1,4 +1,5 @@
 // A lane's passages in order, with the empty lockages that the page has put between them.
+import browser
 import icons { Icon }
 import extra/sortable
 import ../desk
@@ -10,6 +11,7 @@ import ../rules/plan { Spot }
 import ../season/holds { HeldMark }
 import ../ship_shape { ShipPicture }
 import ../words
+import ./drag
 import ./hand
 import ./ship_button { ShipButton }
 import ./spots { SpotButton }
@@ -17,7 +19,7 @@ import ./spots { SpotButton }
 live turns =
   Lane.all.map(lane => lockages.turns(desk.plan.passages(lane), desk.schedule.lockages(lane)))
 
-// A passage is known by its first ship.
+// This moves a passage by clicks or keys. It's known by its first ship.
 live board = sortable.board(
   @turns,
   turn => turn.passage.ships[0].id,
@@ -65,6 +67,7 @@ view TurnRow(turn: Turn) {
   spot = Spot { lane: turn.passage.lane, index: turn.index }
 
   <div class="turn">
+    <Grip passage={turn.passage}/>
     <div class="gap"><SpotButton spot={spot}/></div>
     if turn.empty is some(lockage) { <EmptyLockage lockage={lockage} lane={spot.lane}/> }
     <article class="passage from-{turn.loaded.from.name}">
@@ -77,6 +80,21 @@ view TurnRow(turn: Turn) {
       <SpotButton spot={Spot { ..spot, joins: true }}/>
     </article>
   </div>
+}
+
+// The board would drop a dragged passage in the nearest lane, wherever the pointer was. So this
+// fills the board's handle, and takes the presses that could begin a drag. Clicks go on through.
+view Grip(passage: Passage) {
+  <span
+    class="grip"
+    on.mount={element.closest(".sortable-row")?.query_selector(".sortable-handle")?.append(element)}
+    on.pointerdown={
+      if @board.planned is none {
+        event.stop_propagation()
+        drag.begin(:passage(passage.ships), event)
+      }
+    }
+  ></span>
 }
 
 view EmptyLockage(lockage: Lockage, lane: Lane) {

@@ -11,7 +11,7 @@ pub view ShipButton(ship: Ship, children: view(), ...button) {
     class="plain ship from-{ship.from.name}"
     aria-pressed={hand.is_holding(ship)}
     on.click={choose(ship, event)}
-    on.pointerdown={drag.begin(ship, event)}
+    on.pointerdown={drag.begin(:ship(ship), event)}
     on.touchmove={if drag.is_dragging { event.prevent_default() }}
     ...
   >
@@ -23,7 +23,7 @@ fn choose(ship: Ship, click: PointerEvent) {
   if hand.is_holding(ship) {
     hand.let_go()
   } else {
-    hand.pick_up(ship)
+    hand.pick_up(:ship(ship))
     if spots.is_by_key(click) { Window.focus(spots.id_of(Spot { lane: :narrow, index: 0 })) }
   }
 }

@@ -1,4 +1,4 @@
-// The places where the ship in hand could go. Each says what it would cost, or why it's refused.
+// The places where what's in hand could go. Each says what it would cost, or why it's refused.
 import page
 import ../desk
 import ../rules/canal { Ship }
@@ -7,17 +7,18 @@ import ../words
 import ./drag
 import ./hand
 
-// It covers its parent for as long as a ship is held.
+// It covers its parent for as long as something is held.
 pub view SpotButton(spot: Spot) {
-  ship = hand.held else return
+  ship = hand.ships.first() else return
 
-  // A drag can end on the ship's own passage, but a click there is for the ship itself.
-  if hand.is_already_at(ship, spot) {
+  // A drag can end on a passage that it won't join. A click on the ship's own is for the ship.
+  if hand.is_already_at(spot) or (spot.joins and hand.has_passage) {
     <div id={id_of(spot)} class="home"></div>
     return
   }
 
-  preview = hand.preview(ship, spot)
+  preview = hand.preview(spot)
+  deed = if spot.joins { "Share" } else if hand.has_passage { "Move here" } else { "New passage" }
 
   <button
     id={id_of(spot)}
@@ -25,7 +26,7 @@ pub view SpotButton(spot: Spot) {
     class.aimed={drag.aim == :spot(spot)}
     class.joins={spot.joins}
     class.refused={preview is :refused(_)}
-    aria-label="Put {ship.name} {words.place(desk.plan, spot)}"
+    aria-label="Put {words.names(hand.ships)} {words.place(desk.plan, spot)}"
     aria-describedby="{id_of(spot)}-preview"
     on.click={
       hand.put_at(spot)
@@ -34,9 +35,7 @@ pub view SpotButton(spot: Spot) {
   >
     <span id="{id_of(spot)}-preview">
       match preview {
-        :allowed(
-          change
-        ) => "{if spot.joins { "Share" } else { "New passage" }}: {words.change(change)}"
+        :allowed(change) => "{deed}: {words.change(change)}"
         :refused(reason) => "{reason}"
       }
     </span>
