@@ -413,3 +413,16 @@ test "a passage that's dropped on another takes its place, and doesn't join it" 
   tab.pointer_up()
   expect lineup(tab).map(it => it.join(", ")).join("; ") == lanes
 }
+
+test "a passage that's lifted by a click stays in sight, however far the page is scrolled" {
+  (width, height) = each((390, 844), (1280, 600))
+  tab = busy_board(false, width, height)
+  handle = "Move the passage of Papaya"
+  bring_to(tab, handle, 300.0)
+  top = top_of(tab, ship("Papaya"))
+  press(tab, :mouse, middle_of(tab, handle))
+  tab.pointer_up()
+  wait(1s)
+  expect tab.attribute(handle, "aria-pressed") == "true"
+  expect (top_of(tab, ship("Papaya")) - top).abs() < 10.0
+}
