@@ -2,7 +2,8 @@
 
 /* The list runs on under the last spot, so that a whole passage can be dropped or clicked there. */
 .lane :global(.sortable) { gap: 0; min-height: 0; padding: 0 0 calc(var(--last-spot-height) + 26px) }
-.lane :global(.sortable-row) { position: relative; display: block; padding: 0; border: 0; background: none; box-shadow: none }
+.lane :global(.sortable-row) { display: block; padding: 0; border: 0; background: none; box-shadow: none }
+.lane :global(.sortable-row:not(.lifted)) { position: relative }
 .lane :global(.sortable-handle) {
   position: absolute;
   bottom: calc(var(--chamber-height) + 1px);
