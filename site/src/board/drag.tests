@@ -426,3 +426,46 @@ test "a passage that's lifted by a click stays in sight, however far the page is
   expect tab.attribute(handle, "aria-pressed") == "true"
   expect (top_of(tab, ship("Papaya")) - top).abs() < 10.0
 }
+
+fn last_spot(lane: Lane) -> Text { css("#lane-{lane.name} .last-spot") }
+
+// Keeps what's carried this far above the strip, until the page has come to rest.
+fn hover_above_strip(tab: BrowserTab, tool: Tool, x: F64, gap: F64) {
+  slide(tab, tool, Point { x, y: strip_top(tab) - gap })
+  loop {
+    page_top = top_of(tab, css("body"))
+    wait(1s)
+    if top_of(tab, css("body")) == page_top { return }
+  }
+}
+
+fn drop_last_in(tab: BrowserTab, tool: Tool, lane: Lane) {
+  end = middle_of(tab, last_spot(lane))
+  expect end.y < strip_top(tab)
+  slide(tab, tool, end)
+  release(tab, tool)
+}
+
+test "on a phone, a ship or a passage that waits above the strip is carried to the wide lane" {
+  set_time_limit(120s)
+  tab = osprey_above_strip(390, 844)
+  lift(tab, :finger, each(ship("Marigold"), "Move the passage of Marigold"))
+  hover_above_strip(tab, :finger, 195.0, 15.0)
+  drop_last_in(tab, :finger, :wide)
+  expect ships_in(tab, "wide") == ["Marigold"] and cost(tab) == "200 and 0"
+}
+
+test "in a small window, Finch is carried from the top of Drought's narrow lane to its end" {
+  set_time_limit(120s)
+  tab = two_going_up()
+  go_to(tab, "Drought")
+  plan_lane(tab, "narrow", "Finch, Sirocco + Swift, Ember, Zephyr, Sonora + Gecko, Ochre")
+  plan_lane(tab, "wide", "Acacia, Mirage + Agave, Kalahari, Atacama")
+  expect cost(tab) == "760 and 310"
+  tab.resize(1024, 700)
+  bring_to(tab, ship("Finch"), 300.0)
+  lift(tab, :mouse, ship("Finch"))
+  hover_above_strip(tab, :mouse, 200.0, 15.0)
+  drop_last_in(tab, :mouse, :narrow)
+  expect lineup(tab)[0][4..] == ["Ochre", "Finch"]
+}
