@@ -469,3 +469,27 @@ test "in a small window, Finch is carried from the top of Drought's narrow lane 
   drop_last_in(tab, :mouse, :narrow)
   expect lineup(tab)[0][4..] == ["Ochre", "Finch"]
 }
+
+test "in any window with a strip, a drag reaches the last place, and the strip stays where it is" {
+  set_time_limit(120s)
+  (width, height, gap) =
+    each((360, 640, 2.0), (700, 600, 40.0), (820, 1000, 20.0), (1159, 700, 8.0))
+  tab = open_season(passing_season())
+  go_to_day(tab, 4)
+  if width < 800 { hold_over(tab, "Sprat") }
+  tab.resize(width, height)
+  bring_to(tab, ship("Saffron"), 330.0)
+  strip = tab.bounding_box(css("#arrivals"))
+  lift(tab, :mouse, each(ship("Saffron"), "Move the passage of Saffron"))
+
+  page_top = top_of(tab, css("body"))
+  slide(tab, :mouse, middle_of(tab, css("#arrivals")))
+  wait(1s)
+  expect tab.texts(css(".aimed")) == ["Send Saffron back"] and top_of(tab, css("body")) == page_top
+
+  hover_above_strip(tab, :mouse, middle_of(tab, last_spot(:wide)).x, gap)
+  expect Lane.all.all(lane => middle_of(tab, last_spot(lane)).y < strip.y)
+  expect tab.bounding_box(css("#arrivals")) == strip
+  tab.pointer_up()
+  expect lineup(tab)[1].last() == "Saffron"
+}
