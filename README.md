@@ -21,6 +21,8 @@ tried in Chromium.
   that's dropped outside the lanes and Arrivals stays where it was.
 - **A drop does only what the page showed before letting go.** A press that's within 10 px of where it
   began aims at nothing and scrolls nothing, however long it lasts.
+- In a window under 1,160 px wide, Arrivals is a strip along the bottom. Keep a ship or a passage just
+  above it for a moment, and the page scrolls down, as far as the end of the lanes.
 - The page puts in the empty fills and drains. Get every ship through within the day's **water
   allowance** and its **limit on waiting**.
 - **Ways to save water** offers single moves. **What water buys** searches for whole plans, and

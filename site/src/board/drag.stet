@@ -14,6 +14,11 @@ pub type Aim = nowhere | arrivals | spot(Spot)
 // A press that's within this many pixels of where it began has only slipped.
 const slip = 10.0
 
+// The page scrolls down within this many pixels of the strip. It waits this many milliseconds
+// first, so that it keeps still for a ship that's only passing.
+const scroll_band = 56.0
+const scroll_delay = 200.0
+
 // The page shows this, and a drop does just this.
 pub var aim = Aim.nowhere
 
@@ -50,16 +55,32 @@ task scroll_along {
   // The spots weren't yet drawn when the load was lifted.
   take_aim()
 
-  var last_frame = await Window.next_frame()
+  var last_frame = await Window.next_frame(), time_above_strip = 0.0
   loop {
     now = await Window.next_frame()
-    if @aim != :arrivals and not @is_at_start {
-      @gesture.scroll_near_edges(document.body, now - last_frame)
-    }
-
+    elapsed = now - last_frame
     last_frame = now
+    if @aim != :arrivals and not @is_at_start { @gesture.scroll_near_edges(document.body, elapsed) }
+
+    // A hidden tab gets no frames, and shouldn't leap ahead when it's shown again.
+    step = scroll_above_strip(min(elapsed, 100.0))
+    time_above_strip = if step > 0.0 { time_above_strip + elapsed } else { 0.0 }
+    if time_above_strip > scroll_delay { window.scroll_by(top: step, behavior: :instant) }
     take_aim()
   }
+}
+
+// Where Arrivals is a strip that covers the window's lower edge, its top stands in for that edge.
+// This is how many pixels the page should scroll down for it, in `elapsed` milliseconds.
+fn scroll_above_strip(elapsed: F64) -> F64 {
+  (some(strip), some(lane)) = (page.rect("#arrivals"), page.rect("#lane-wide")) else return 0.0
+  is_strip = strip.x < lane.x + lane.width and lane.x < strip.x + strip.width
+  gap = strip.y - @gesture.pointer.y
+  if @is_at_start or not is_strip or not (0.0 < gap <= scroll_band) { return 0.0 }
+
+  // It stops at the end of the lanes, or the strip would rise and come under the pointer.
+  speed = 1.0 - 0.75 * gap / scroll_band
+  max(0.0, min(speed * elapsed, lane.y + lane.height - strip.y))
 }
 
 fn take_aim() {
