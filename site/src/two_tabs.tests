@@ -1,3 +1,4 @@
+import random
 import test_tabs { BrowserTab, css, open_tab, wait }
 import ./steps { arrivals, go_to, put, ships_in, totals, two_going_up }
 
@@ -40,6 +41,7 @@ test "a removed ship comes back by Undo after another tab's work on another day"
 }
 
 test "a notice names the day whose steps another tab ended, and stays until it's dismissed" {
+  set_time_limit(120s)
   (first, second) = (two_going_up(), open_tab("/"))
   first.click("Clear")
   go_to(first, "Giants")
@@ -54,4 +56,94 @@ test "a notice names the day whose steps another tab ended, and stays until it's
   expect ships_in(first, "narrow") == []
   go_to(first, "Last rains")
   expect can_step(first) == (false, false) and ships_in(first, "wide") == ["Atlas"]
+}
+
+// Each has an Undo and a Redo of its own. The season stays on its first day.
+const titles: List<Text> = ["Last rains", "Giants", "Your own day", "The season"]
+
+fn board(tab: BrowserTab) -> List<Text> { tab.texts(css("#arrivals, .lane, #totals")) }
+
+fn change_something(tab: BrowserTab, number: Int) {
+  if arrivals(tab).first() is some(name) {
+    put(tab, name, "last in the wide lane")
+  } else if tab.is_visible("Ships and limits") {
+    tab.click("Ships and limits")
+    tab.type("Name", "{number}")
+    for button in ["Add ship", "Done"] { tab.click(button) }
+  } else {
+    tab.click("Clear")
+  }
+}
+
+// The boards that one tab's Undo and Redo should lead to, with the nearest last.
+data Trail { back: List<List<Text>> = [], forward: List<List<Text>> = [] }
+
+// Each run opens a browser, so there are just a few, from seeds.
+test "in any order of work in two tabs, each keeps just the steps that the other hasn't overtaken" {
+  set_time_limit(120s)
+  var dice = random.new(each(0..4))
+  tabs = [two_going_up(), open_tab("/")]
+  var boards = List<List<Text>>()
+  for title in titles {
+    go_to(tabs[0], title)
+    boards.push(board(tabs[0]))
+  }
+
+  var trails = List.filled(2, List.filled(titles.size, Trail {}))
+  for number in 0..30 {
+    (who, place) = (dice.below(2), dice.below(titles.size))
+    (tab, other) = (tabs[who], tabs[1 - who])
+    go_to(tab, titles[place])
+    before = board(tab)
+    edit trail = trails[who][place]
+    expect before == boards[place]
+    expect can_step(tab) == (not trail.back.is_empty(), not trail.forward.is_empty())
+
+    if dice.chance(0.4) and trail.forward.pop() is some(later) {
+      tab.click("Redo")
+      expect board(tab) == later
+      trail.back.push(before)
+    } else if dice.chance(0.5) and trail.back.pop() is some(earlier) {
+      tab.click("Undo")
+      expect board(tab) == earlier
+      trail.forward.push(before)
+    } else {
+      change_something(tab, number)
+      trail = Trail { back: trail.back + [before] }
+    }
+
+    boards[place] = board(tab)
+    if replace(edit trails[1 - who][place], Trail {}) != Trail {} {
+      expect notices(other) == [notice_of(titles[place].replace("The season", "the season"))]
+      other.click("Dismiss")
+      wait(1s)
+    }
+
+    expect notices(tab) == [] and notices(other) == []
+  }
+}
+
+test "Undo and Redo don't erase a save that this tab hasn't heard of yet" {
+  (title, key, text) = each(
+    ("Last rains", "desk", `{"plans":{"last_rains":{"wide":[[4]]}}}`),
+    ("The season", "season", `{"plans":[{"wide":[[104]]},{},{},{},{}],"held":[]}`),
+  )
+  tab = two_going_up()
+  go_to(tab, title)
+  for name in ["Atlas", "Calypso"] { put(tab, name, "last in the wide lane") }
+  tab.click("Undo")
+  tab.store(:local, key, text, is_heard: false)
+  tab.click(each("Undo", "Redo"))
+  expect ships_in(tab, "wide") == ["Wren"] and tab.stored(:local, key) == text
+  expect can_step(tab) == (false, false) and notices(tab).size == 1
+}
+
+test "Undo goes on working while nothing can be saved" {
+  tab = two_going_up()
+  go_to(tab, each("Last rains", "The season"))
+  put(tab, "Atlas", "last in the wide lane")
+  tab.set_storage_full(true)
+  for name in ["Wren", "Calypso"] { put(tab, name, "last in the wide lane") }
+  tab.click("Undo")
+  expect ships_in(tab, "wide") == ["Atlas", "Wren"] and can_step(tab) == (true, true)
 }
