@@ -36,9 +36,13 @@ tried in Chromium.
   in the totals says whether a day of the season or a practice day is showing.
 
 Plans are saved in the browser. Each practice day has its own Undo and Redo, which act on that day
-alone. On Your own day they cover its ships and limits too. They go back as far as the last reload or
-change from another tab. After that, a plan that **Clear** or **Use plan** replaced is gone. A browser
-that's killed can lose its last minute of saves.
+alone. On Your own day they cover its ships and limits too. They go back as far as the last reload,
+or 1,000 steps. After that, a plan that **Clear** or **Use plan** replaced is gone. A browser that's
+killed can lose its last minute of saves.
+
+**Undo and Redo never erase what another tab did.** Its save ends them for the practice day that it
+changed, or for the season if it changed that, and for nothing else. If that takes steps away, a
+notice names the day or the season, and stays until it's dismissed.
 
 ## Changing a ship
 
@@ -101,7 +105,6 @@ The ticket leaves these open, so they're choices:
 - The ledger lists a held ship in the row of its own day. Its chart goes below 0 if the season's water
   is overspent.
 - The season opens on the day where this tab left it.
-- Any save by another tab ends every Undo and Redo, the season's and the practice days' alike.
 
 ## The lock
 

@@ -3,6 +3,7 @@
 import json
 import storage
 import extra/undo { History }
+import widgets/toasts
 import ./rules/canal { Ship }
 import ./rules/carry_over
 import ./rules/day { Day }
@@ -23,15 +24,19 @@ pub type Choice = practice(Lesson) | season
 // The season as a step left it, and the day on which that step was made.
 data Version { saved: SavedSeason, made_on: DayIndex }
 
-live store =
-  storage.slot("desk", first_visit(), from_text: read_saved, on.outside_change: forget_steps())
+live store = storage.slot(
+  "desk",
+  first_visit(),
+  from_text: read_saved,
+  on.outside_change: forget_overtaken_steps(),
+)
 
 // The season is saved apart from the practice days, so that neither can change the other.
 live season_store = storage.slot(
   "season",
   SavedSeason(Season()),
   from_text: read_season,
-  on.outside_change: forget_steps(),
+  on.outside_change: forget_overtaken_steps(),
 )
 
 // Each tab has its own day open, and keeps its place in the season while it's on a practice day.
@@ -42,6 +47,10 @@ live opened_in_season = storage.slot<Int>("season_day", 0, area: :tab)
 var histories = Map<Lesson, History<Work>>()
 var season_history = History<Version>.new()
 var last_step_on: DayIndex = 0
+
+// How this tab's latest step, Undo or Redo left each. Any difference is another tab's work.
+var days_as_left = Map<Lesson, Work>()
+var season_as_left: SavedSeason? = none
 
 pub live season = @season_store.value.restore()
 pub live is_in_season = @opened.value == "season"
@@ -155,8 +164,7 @@ pub fn adopt(take next: Plan) {
   }
 
   name = @lesson.name
-  record_step(@lesson)
-  @store.change(saved => saved.plans[name] = Sketch(next))
+  change_day(@lesson, saved => saved.plans[name] = Sketch(next))
 }
 
 // The plan is kept for the ships that remain.
@@ -179,16 +187,18 @@ pub fn is_own_day_blank() -> Bool { day_for(:own_day) == Lesson.own_day.day() }
 pub fn replace_own_day(next: Day) { save_own_day(next, Plan()) }
 
 fn save_own_day(next: Day, its_plan: Plan) {
-  record_step(:own_day)
-  @store.change(saved => {
+  change_day(:own_day, saved => {
     saved.own_day = SavedDay(next)
     saved.plans[Lesson.own_day.name] = Sketch(its_plan)
   })
 }
 
-fn record_step(changing: Lesson) {
+fn change_day(changing: Lesson, make_change: pure fn(edit Saved)) {
+  catch_up()
   before = @store.value.work_on(changing)
+  @store.change(make_change)
   @histories.get_or_insert(changing, History.new()).record(before)
+  @days_as_left[changing] = @store.value.work_on(changing)
 }
 
 pub fn hold_over(ship: Ship) {
@@ -200,6 +210,7 @@ pub fn bring_ship_back(ship: Ship) { change_season(it => it.bring_back(ship)) }
 
 // A change that fails saves nothing, and isn't a step.
 fn change_season<E>(make_change: pure fn(edit Season) fails E) fails E {
+  catch_up()
   before = season_version()
   @season_store.change(saved => {
     var changed = saved.restore()
@@ -209,18 +220,47 @@ fn change_season<E>(make_change: pure fn(edit Season) fails E) fails E {
 
   @season_history.record(before)
   @last_step_on = @season_day
+  @season_as_left = SavedSeason(@season)
 }
 
 fn season_version() -> Version {
   Version { saved: SavedSeason(@season), made_on: @last_step_on }
 }
 
-fn forget_steps() {
-  @histories.clear()
-  @season_history.clear()
+// Another tab may have saved something that this one hasn't yet heard of.
+fn catch_up() {
+  @store.read_again()
+  @season_store.read_again()
+  forget_overtaken_steps()
+}
+
+// Undo and Redo end wherever they would erase another tab's work.
+fn forget_overtaken_steps() {
+  for practiced in Lesson.all {
+    is_changed = @days_as_left.get(practiced) != @store.value.work_on(practiced)
+    if is_changed and @histories.swap_remove(practiced) is not none {
+      tell_of_lost_steps(practiced.title)
+    }
+  }
+
+  if @season_as_left is some(left) and left != SavedSeason(@season) {
+    @season_history.clear()
+    @season_as_left = none
+    tell_of_lost_steps("the season")
+  }
+}
+
+// It stays until it's dismissed, since the scheduler was looking at the other tab.
+fn tell_of_lost_steps(title: Str) {
+  toasts.show(
+    "Another tab changed {title}, so Undo and Redo have ended for it in this tab.",
+    kind: :warning,
+    duration: 0s,
+  )
 }
 
 pub fn step_back() {
+  catch_up()
   if @is_in_season {
     var version = season_version()
     if @season_history.undo(edit version) { return_to(version, showing: @last_step_on) }
@@ -232,6 +272,7 @@ pub fn step_back() {
 }
 
 pub fn step_forward() {
+  catch_up()
   if @is_in_season {
     var version = season_version()
     if @season_history.redo(edit version) { return_to(version, showing: version.made_on) }
@@ -245,10 +286,12 @@ pub fn step_forward() {
 fn bring_back(work: Work) {
   showing = @lesson
   @store.change(saved => saved.bring_back(showing, work))
+  @days_as_left[showing] = work
 }
 
 fn return_to(version: Version, showing: DayIndex) {
   open_in_season(showing)
   @season_store.set(version.saved)
   @last_step_on = version.made_on
+  @season_as_left = version.saved
 }

@@ -124,7 +124,8 @@ test "two tabs work on different days, and neither undoes the other's work" {
   put(first, "Atlas", "last in the wide lane")
   second.click("Giants")
   put(second, "Plover", "last in the narrow lane")
-  expect first.is_disabled("Undo") and ships_in(first, "wide") == ["Atlas"]
+  expect first.is_enabled("Undo") and ships_in(first, "wide") == ["Atlas"]
+  first.click("Undo")
   put(first, "Wren", "last in the wide lane")
   expect ships_in(second, "narrow") == ["Plover"]
 }
@@ -220,7 +221,7 @@ fn planned_ships(tab: BrowserTab) -> List<Text> {
 
 test "what can be read of another tab's damaged save is kept, and so is a copy of its text" {
   tab = two_going_up()
-  tab.click("Clear")
+  put(tab, "Atlas", "last in the wide lane")
   tab.store(:local, "desk", with_damage(":380", "1000"))
   expect tab.is_disabled("Undo")
   expect planned_ships(tab) == ["Fennel", "Owl"]

@@ -6,8 +6,9 @@ with test_tabs
 
 fn notices(tab: BrowserTab) -> List<Text> { tab.texts(css(".toast")) }
 
+// The × is its Dismiss button.
 fn notice_of(title: Str) -> Text {
-  "Another tab changed {title}, so Undo and Redo have ended for it in this tab."
+  "Another tab changed {title}, so Undo and Redo have ended for it in this tab. ×"
 }
 
 fn can_step(tab: BrowserTab) -> (Bool, Bool) { (tab.is_enabled("Undo"), tab.is_enabled("Redo")) }

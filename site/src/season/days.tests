@@ -107,7 +107,7 @@ test "the season's Undo and a practice day's leave each other alone" {
   expect ships_in(tab, "wide") == ["Atlas"]
 }
 
-test "another tab's save ends Undo, whether it's in the season or not, and loses no work" {
+test "another tab's save ends the season's Undo just if it's in the season, and loses no work" {
   set_time_limit(120s)
   (first, second) = (open_season(Season()), open_tab("/"))
   go_to(second, "The season")
@@ -121,9 +121,9 @@ test "another tab's save ends Undo, whether it's in the season or not, and loses
   expect ships_in(second, "narrow") == ["Plover"]
   go_to(second, "Giants")
   put(second, "Saffron", "last in the narrow lane")
-  expect first.is_disabled("Undo") and second.is_enabled("Undo")
+  expect first.is_enabled("Undo") and second.is_enabled("Undo")
   put(first, "Osprey", "last in the wide lane")
-  expect second.is_disabled("Undo")
+  expect second.is_enabled("Undo")
 }
 
 test "a search or a ship in hand doesn't pass between the two Last rains" {
