@@ -176,3 +176,28 @@ test "in the season, found plans cost what they say, and go once an earlier day 
   go_to_day(tab, 2)
   expect tab.count(css(".choices button")) == 0 and tab.is_enabled("Show the best plans")
 }
+
+test "each set day is offered the best plans that there are, and each costs what it says" {
+  set_time_limit(120s)
+  (title, best) = each(
+    ("Last rains", "440 70, 640 25"),
+    ("Small craft", "240 140, 320 115, 440 65"),
+    ("The convoy", "560 275, 640 145, 720 110, 840 100"),
+    ("Giants", "520 210, 640 160, 760 140, 840 100, 960 80"),
+    ("Drought", "720 485, 760 310, 840 225, 880 205, 960 145, 1,080 120"),
+  )
+  tab = two_going_up()
+  tab.click(title)
+  show_best_plans(tab)
+  offers = tab.texts(css(".choices button"))
+  var used = List<Text>()
+  for at, offer in offers {
+    use_plan(tab, at + 1)
+    figures = tab.texts(css("#water b, #waiting b"))
+    expect offer == "Use plan {at + 1}: {figures[0]} ML, {figures[1]} min"
+    expect tab.count(css(".arrival")) == 0
+    used.push(figures.join(" "))
+  }
+
+  expect used.join(", ") == best
+}
