@@ -27,6 +27,8 @@ tried in Chromium.
   allowance** and its **limit on waiting**.
 - **Ways to save water** offers single moves. **What water buys** searches for whole plans, and
   charts them beside yours. Their numbers stand above the chart, each joined to its point by a line.
+  On a day of up to 13 ships, as each set day is, they're the best that there are. On a larger day
+  the search can miss.
 - **Play** runs the day in the two pictures, and the chart of levels under them sets the time.
 - There are five set days. On **Your own day**, enter ships and limits, or have a day made up.
   The page asks before a made-up day replaces one that isn't blank. A ship that's typed but not
@@ -167,8 +169,9 @@ The claims are in site/src/rules/, apart from one in site/src/app.stet.
 - **If there's no suggestion, no single move would save water.** Otherwise none saves more than the
   first.
 - When the page hints that a ship could ride in an empty drain, that takes no more water, and wastes less.
-- Each plan that the search offers has all the day's ships, and costs what it says. That the search
-  keeps to the ships' true times, sizes and directions is only tested, and the cost rests on that.
+- Each plan that the search offers has all the day's ships and no other, and costs what it says. On a
+  day of up to 13 ships, that none is missing is checked on every call. That the search keeps to the
+  ships' true times, sizes and directions is only tested, and the cost rests on that.
 - The numbers above the chart of best plans are spaced apart, in the order of their points. That
   their text covers nothing is only tested.
 
@@ -255,8 +258,9 @@ The claims are in site/src/rules/, apart from one in site/src/app.stet.
   comes back.
 - Which suggestions follow the first, and that a ride in an empty drain is found when there is one,
   and leaves no more water in the chambers.
-- That the search finds any plan, and how good they are, since it can miss the best one. Tests show
-  that the five set days can be passed, and twenty made-up ones.
+- That the search finds any plan, and that it finds the best on a day of up to 13 ships. Its offers
+  are compared with the known best on the five set days, with every plan on drawn days of up to six
+  ships, and with nearby plans on larger ones. The set days can be passed, and twenty made-up ones.
 - Saving, as JSON in the browser, and reading what's left of a damaged save.
 
 ## Stet's parts

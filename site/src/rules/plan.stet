@@ -313,6 +313,27 @@ pub proof fn all_are_booked(passages: [Passage]) {
   }
 }
 
+// A plan that's drawn from these ships has no other.
+pub proof fn has_no_stranger(plan: Plan, ships: [Ship]) {
+  require plan.draws_on(ships)
+  claim every id: Int {
+    if plan.has(id) { times_listed(ships, id) > 0 }
+  } by {
+    booked_is_among(plan.narrow, ships, id)
+    booked_is_among(plan.wide, ships, id)
+  }
+}
+
+proof fn booked_is_among(passages: [Passage], ships: [Ship], id: Int) {
+  require are_among(lineup(passages), ships)
+  claim if bookings_in(passages, id) > 0 { times_listed(ships, id) > 0 }
+
+  prove every at, passage in passages { lineup(passages)[at] == passage.ships }
+  prove every passage in passages {
+    if times_listed(passage.ships, id) > 0 { times_listed(ships, id) > 0 }
+  }
+}
+
 pub proof fn rest_were_there(before: [Passage], leaving: [Ship], after: [Passage]) {
   require lineup(after) == lineup_without(before, leaving)
   claim every passage in after {

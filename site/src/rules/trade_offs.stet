@@ -1,21 +1,28 @@
 // Plans a whole day from nothing, to show what each amount of water buys in waiting.
 import ./canal { Ship }
-import ./plan { Plan }
+import ./full_search
+import ./plan { Plan, has_no_stranger }
 import ./reckoning
 import ./schedule { Cost, Opening, Schedule }
+import ./sketch { Sketch }
 
 // A partial plan is given up once this many others are as good in both water and waiting.
 const rivals_to_give_up = 100
 
 pub data TradeOff { plan: Plan, cost: Cost }
 
-// The best plans found, from the least water to the least waiting. The ships are added in order of
-// arrival to the most promising plans so far, so a better plan than these may exist.
+// The best plans found, from the least water to the least waiting. A small day is searched in full.
+// On a larger one, the ships are added in order of arrival to the most promising plans so far, so a
+// better plan than these may exist.
 pub fn search(ships: [Ship], opening: Opening) -> List<TradeOff> {
   claim every choice in result { is_offer_for(choice, ships, opening) }
 
-  var drafts: List<TradeOff> = [TradeOff { plan: Plan(), cost: Cost { water: 0, waiting: 0 } }]
   arriving = ships.sorted_by(it => it.arrives)
+  if ships.size <= full_search.max_ships {
+    return best(full_search.sketches(arriving, opening).map(it => offer(it, ships, opening)), 1)
+  }
+
+  var drafts: List<TradeOff> = [TradeOff { plan: Plan(), cost: Cost { water: 0, waiting: 0 } }]
   for at, ship in arriving {
     invariant every draft in drafts { is_offer_for(draft, arriving[..at], opening) }
 
@@ -35,6 +42,16 @@ spec fn is_offer_for(choice: TradeOff, ships: [Ship], opening: Opening) -> Bool 
 spec fn has_true_cost(choice: TradeOff, opening: Opening) -> Bool {
   choice.cost.water == reckoning.water(choice.plan, opening)
     and choice.cost.waiting == reckoning.waiting(choice.plan, opening)
+}
+
+// The full search only proposes a plan. It's built and costed here, by the page's own rules.
+fn offer(proposed: Sketch, ships: [Ship], opening: Opening) -> TradeOff {
+  claim is_offer_for(result, ships, opening)
+
+  plan = proposed.plan_for(ships)
+  if ships.any(ship => not plan.has(ship.id)) { panic("the full search left out a ship") }
+  proof has_no_stranger(plan, ships)
+  TradeOff { cost: Schedule(plan, opening).cost(), plan }
 }
 
 fn ways_to_add(ship: Ship, draft: Plan, opening: Opening) -> List<TradeOff> {
