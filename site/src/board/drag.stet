@@ -52,9 +52,6 @@ fn take_up(take load: Load) {
 task scroll_along {
   run while @is_dragging
 
-  // The spots weren't yet drawn when the load was lifted.
-  take_aim()
-
   var last_frame = await Window.next_frame(), time_above_strip = 0.0
   loop {
     now = await Window.next_frame()
@@ -133,9 +130,15 @@ fn rise_to(id: Str, pointer: Point) -> Int? {
   max(0.0, max(box.y - pointer.y, pointer.y - box.y - box.height)).round().to_int()
 }
 
+// The spots appear with this, so there was nothing to aim at until then.
 pub view CarriedShips() {
   if @is_dragging and not hand.ships.is_empty() {
-    <div class="carried" style.left="{@gesture.pointer.x}px" style.top="{@gesture.pointer.y}px">
+    <div
+      class="carried"
+      on.mount={take_aim()}
+      style.left="{@gesture.pointer.x}px"
+      style.top="{@gesture.pointer.y}px"
+    >
       for ship in hand.ships {
         <div style.width="{ship.length * 4 / 5}px"><ShipPicture ship={ship}/></div>
       }
