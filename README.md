@@ -243,6 +243,7 @@ The claims are in site/src/rules/, apart from one in site/src/app.stet.
 - The season is saved apart, under the key "season", and a damaged save is read in the same way. It
   loses just the plans, holds or ships that can't be read or break a rule, and the season warns of it.
 - A day of the season panics if one of its ships is refused. Tests hold over each ship that can be.
+- The search panics if a plan for a day of up to 13 ships leaves one out.
 - A move's spot has to be in its lane, and a ship that's changed has to be in its day.
 
 ## What's only tested
@@ -250,6 +251,10 @@ The claims are in site/src/rules/, apart from one in site/src/app.stet.
 - All that the page draws and does: its figures, words, pictures and charts, dragging, touch, the
   keys, Undo and the editor. On eight full days, the lanes, the log and the totals are read back and
   compared with a plain model of a lock keeper. A script reads the pixels of the empty gauges.
+- That a press that goes nowhere changes no plan, and that a drop does what the page showed. Presses
+  and drops are drawn at random, by mouse and by finger, in windows of several sizes.
+- Which steps another tab's save ends, and the notice of it. Two tabs work in drawn orders, and are
+  compared with a model.
 - The season's ledger and chart, its list of held ships, its Undo and Redo, and that it and the
   practice days leave each other alone. Generated seasons are compared with the same lock keeper.
 - Where the water, gates and ships are while the day plays, and which reason the editor gives for a
