@@ -320,6 +320,8 @@ pub proof fn has_no_stranger(plan: Plan, ships: [Ship]) {
     if plan.has(id) { times_listed(ships, id) > 0 }
   } by {
     booked_is_among(plan.narrow, ships, id)
+
+    // The same goes for the other lane.
     booked_is_among(plan.wide, ships, id)
   }
 }
@@ -328,7 +330,6 @@ proof fn booked_is_among(passages: [Passage], ships: [Ship], id: Int) {
   require are_among(lineup(passages), ships)
   claim if bookings_in(passages, id) > 0 { times_listed(ships, id) > 0 }
 
-  prove every at, passage in passages { lineup(passages)[at] == passage.ships }
   prove every passage in passages {
     if times_listed(passage.ships, id) > 0 { times_listed(ships, id) > 0 }
   }
