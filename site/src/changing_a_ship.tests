@@ -3,7 +3,10 @@ import ./rules/canal { Ship }
 import ./rules/helpers { down, plan_of, up }
 import ./rules/saved_day { SavedDay }
 import ./rules/lessons { Lesson }
-import ./steps { arrivals, go_to, lockages_in, open_plan, open_saved_day, ship, ships_in, totals }
+import ./steps {
+  add_ship, arrivals, board, go_to, lockages_in, open_plan, open_saved_day, ship, ships_in,
+  show_best_plans, totals,
+}
 
 with test_tabs
 
@@ -51,7 +54,6 @@ fn form(tab: BrowserTab) -> List<Text> { fields.map(it => tab.value(it)) }
 fn form_buttons(tab: BrowserTab) -> List<Text> { tab.texts(css("form button")) }
 fn listed(tab: BrowserTab) -> List<Text> { tab.texts(css(".fleet span")) }
 fn log(tab: BrowserTab) -> List<Text> { tab.texts(css("#log tbody tr")) }
-fn board(tab: BrowserTab) -> List<Text> { tab.texts(css("#arrivals, .lane, #totals")) }
 
 test "a ship that's running late keeps its passage, through Undo, Redo and a reload" {
   tab = four_ships()
@@ -87,9 +89,7 @@ test "a ship that's running late keeps its passage, through Undo, Redo and a rel
 
 test "plans that were found before a change are no longer offered" {
   tab = four_ships()
-  tab.click("Show the best plans")
-  wait(1s)
-  expect tab.count(css("#best-plans .choices button")) > 0
+  show_best_plans(tab)
   change(tab, "Damson", [("Arrives at", "07:15")])
   expect lockages_in(tab, "wide") == "06:55 Empty drain 200 ML 07:15 Up to the lake"
   expect totals(tab) == passed
@@ -156,11 +156,7 @@ test "a day of 20 ships can still be corrected" {
   set_time_limit(120s)
   tab = four_ships()
   tab.click("Ships and limits")
-  for number in 5..=21 {
-    tab.type("Name", "Ship {number}")
-    tab.click("Add ship")
-  }
-
+  for number in 5..=21 { add_ship(tab, "Ship {number}") }
   expect tab.texts(role(:alert)) == ["A day has room for 20 ships."]
   tab.click("Change Alder")
   save(tab, [("Arrives at", "06:05")])
@@ -259,8 +255,7 @@ test "a change is dropped once another tab removes its ship, so it can't land on
   change(second, "Alder", [("Name", "Aspen")])
   expect first.value("Arrives at") == "09:00"
   for button in ["Ships and limits", "Remove Damson"] { second.click(button) }
-  second.type("Name", "Elm")
-  second.click("Add ship")
+  add_ship(second, "Elm")
   expect form_buttons(first) == ["Add ship"]
   expect listed(first) == ["06:00 Aspen", "06:00 Elm", "06:10 Birch", "06:30 Cedar"]
 }

@@ -1,5 +1,5 @@
 import test_tabs { BrowserTab, css, open_blank_tab, open_tab, role }
-import ./steps { arrivals, lockages_in, put, ships_in, totals }
+import ./steps { add_ship, arrivals, lockages_in, put, ships_in, totals }
 
 with test_tabs
 
@@ -8,11 +8,6 @@ fn open_editor() -> BrowserTab {
   tab.click("Your own day")
   tab.click("Ships and limits")
   tab
-}
-
-fn add_ship(tab: BrowserTab, name: Str) {
-  tab.type("Name", name)
-  tab.click("Add ship")
 }
 
 test "a day of one's own is entered, planned past midnight and saved" {

@@ -2,8 +2,8 @@ import random
 import test_tabs { BrowserTab, css, open_blank_tab, open_tab, role, wait }
 import ./rules/canal { Lane }
 import ./steps {
-  alder_and_birch, arrivals, finish_first_day, open_own_day, put, ship, ships_in, totals,
-  two_going_up,
+  add_ship, alder_and_birch, arrivals, board, finish_first_day, go_to, open_own_day, put, ship,
+  ships_in, show_best_plans, totals, two_going_up,
 }
 
 with test_tabs
@@ -40,9 +40,6 @@ test "clearing the plan is undone and redone, by the buttons or the keys" {
   expect arrivals(tab).size == 6
 }
 
-// A day that's passed has a tick in its tab's label.
-fn open_day(tab: BrowserTab, title: Str) { tab.click(css("[role=tab]", text: title)) }
-
 const first_day_passed: List<Text> = [
   "440 of 500 ML",
   "70 of 90 min",
@@ -53,9 +50,9 @@ test "a cleared plan comes back by Undo after a look at another day" {
   tab = two_going_up()
   finish_first_day(tab)
   tab.click("Clear")
-  open_day(tab, "Small craft")
+  go_to(tab, "Small craft")
   expect tab.is_disabled("Undo")
-  open_day(tab, "Last rains")
+  go_to(tab, "Last rains")
   expect tab.is_enabled("Undo")
   tab.click("Undo")
   expect totals(tab) == first_day_passed
@@ -63,10 +60,9 @@ test "a cleared plan comes back by Undo after a look at another day" {
 
 test "a plan that Use plan replaced comes back by Undo after a look at another day" {
   tab = two_going_up()
-  tab.click("Show the best plans")
-  wait(1s)
+  show_best_plans(tab)
   tab.click("Use plan 2: 640 ML, 25 min")
-  for title in ["Giants", "Last rains"] { open_day(tab, title) }
+  for title in ["Giants", "Last rains"] { go_to(tab, title) }
   tab.press("ctrl+z")
   expect ships_in(tab, "narrow") == ["Marigold", "Osprey"] and arrivals(tab).size == 4
 }
@@ -75,20 +71,20 @@ test "two days are undone and redone in turn, and neither changes the other" {
   tab = two_going_up()
   finish_first_day(tab)
   tab.click("Clear")
-  open_day(tab, "Small craft")
+  go_to(tab, "Small craft")
   put(tab, "Pipit", "last in the narrow lane")
-  open_day(tab, "Last rains")
+  go_to(tab, "Last rains")
   tab.click("Undo")
   expect totals(tab) == first_day_passed
-  open_day(tab, "Small craft")
+  go_to(tab, "Small craft")
   expect ships_in(tab, "narrow") == ["Pipit"]
   tab.click("Undo")
   expect ships_in(tab, "narrow").is_empty() and arrivals(tab)[0] == "Pipit"
-  open_day(tab, "Last rains")
+  go_to(tab, "Last rains")
   expect totals(tab) == first_day_passed
   tab.click("Redo")
   expect arrivals(tab).size == 6
-  open_day(tab, "Small craft")
+  go_to(tab, "Small craft")
   tab.click("Redo")
   expect ships_in(tab, "narrow") == ["Pipit"]
 }
@@ -97,11 +93,11 @@ test "a removed ship comes back to its day and its passage, after work on anothe
   tab = alder_and_birch(200)
   for button in ["Ships and limits", "Remove Birch", "Done", "Giants"] { tab.click(button) }
   put(tab, "Plover", "last in the narrow lane")
-  open_day(tab, "Your own day")
+  go_to(tab, "Your own day")
   tab.click("Undo")
   expect ships_in(tab, "narrow") == ["Alder", "Birch"]
   expect totals(tab)[..2] == ["120 of 0 ML", "50 of 0 min"]
-  open_day(tab, "Giants")
+  go_to(tab, "Giants")
   expect ships_in(tab, "narrow") == ["Plover"]
 }
 
@@ -133,9 +129,9 @@ test "two tabs work on different days, and neither undoes the other's work" {
 test "Undo doesn't erase what another tab did to a day while it wasn't showing here" {
   (first, second) = (two_going_up(), open_tab("/"))
   first.click("Clear")
-  open_day(first, "Giants")
+  go_to(first, "Giants")
   put(second, "Atlas", "last in the wide lane")
-  open_day(first, "Last rains")
+  go_to(first, "Last rains")
   expect first.is_disabled("Undo") and ships_in(first, "wide") == ["Atlas"]
 }
 
@@ -215,7 +211,7 @@ test "damage to any saved value costs just what needs it, and the rest is saved 
 fn planned_ships(tab: BrowserTab) -> List<Text> {
   tab.click("Giants")
   giants = ships_in(tab, "narrow")
-  open_day(tab, "Your own day")
+  go_to(tab, "Your own day")
   giants + ships_in(tab, "narrow") + ships_in(tab, "wide")
 }
 
@@ -277,8 +273,12 @@ fn take_step(tab: BrowserTab, step: Step, number: Int) {
     :clear if tab.is_enabled("Clear") => tab.click("Clear")
     :set_a_limit | :add_a_ship if tab.is_visible("Ships and limits") => {
       tab.click("Ships and limits")
-      tab.type(if step == :add_a_ship { "Name" } else { "Waiting limit (min)" }, "{number}")
-      if step == :add_a_ship { tab.click("Add ship") }
+      if step == :add_a_ship {
+        add_ship(tab, "{number}")
+      } else {
+        tab.type("Waiting limit (min)", "{number}")
+      }
+
       tab.click("Done")
     }
     :make_up_a_day if tab.is_visible("Make up a day") => {
@@ -292,8 +292,6 @@ fn take_step(tab: BrowserTab, step: Step, number: Int) {
   }
 }
 
-fn board(tab: BrowserTab) -> List<Text> { tab.texts(css("#arrivals, .lane, #totals")) }
-
 // Each board that a day has shown, oldest first, and which of them it should show now.
 data Versions { boards: List<List<Text>>, at: Int = 0 }
 
@@ -305,7 +303,7 @@ test "in any order of work, each day steps through its own versions and no other
   titles = ["Last rains", "Small craft", "Your own day"]
   var days = List<Versions>()
   for title in titles {
-    open_day(tab, title)
+    go_to(tab, title)
     days.push(Versions { boards: [board(tab)] })
   }
 
@@ -319,7 +317,7 @@ test "in any order of work, each day steps through its own versions and no other
 
     if step == :open_another {
       showing = (showing + 1 + dice.below(2)) % 3
-      open_day(tab, titles[showing])
+      go_to(tab, titles[showing])
     }
 
     take_step(tab, step, number)
@@ -341,7 +339,7 @@ test "in any order of work, each day steps through its own versions and no other
   }
 
   for at, versions in days {
-    open_day(tab, titles[at])
+    go_to(tab, titles[at])
     expect board(tab) == versions.boards[versions.at]
   }
 }

@@ -1,6 +1,6 @@
 // What the page tests do and read, in a scheduler's terms.
 import json
-import test_tabs { BrowserTab, css, open_blank_tab, open_tab }
+import test_tabs { BrowserTab, becomes_true, css, open_blank_tab, open_tab }
 import ./rules/canal { Meters, Ship }
 import ./rules/helpers { plan_of, up }
 import ./rules/plan { Plan }
@@ -64,6 +64,14 @@ pub fn lockages_in(tab: BrowserTab, lane: Str) -> Text {
 
 pub fn totals(tab: BrowserTab) -> List<Text> { tab.texts(css("#water p, #waiting p, #verdict")) }
 
+pub fn cost_shown(tab: BrowserTab) -> Cost {
+  both = tab.texts(css("#water b, #waiting b")).filter_map(it => it.replace(",", "").to_int())
+  Cost { water: both[0], waiting: both[1] }
+}
+
+// All that the arrivals, the lanes and the totals say, to compare with what they said before.
+pub fn board(tab: BrowserTab) -> List<Text> { tab.texts(css("#arrivals, .lane, #totals")) }
+
 pub fn left_in_chambers(tab: BrowserTab) -> List<Text> { tab.texts(css("#totals .standing")) }
 
 // Plans the rest of the first day as well as it can be, from `two_going_up`.
@@ -116,3 +124,19 @@ pub fn hold_over(tab: BrowserTab, name: Str) {
   tab.click(ship(name))
   tab.click("Hold over")
 }
+
+// Ships and limits has to be open. The ship's other details are whatever the form holds.
+pub fn add_ship(tab: BrowserTab, name: Str) {
+  tab.type("Name", name)
+  tab.click("Add ship")
+}
+
+// The buttons of the plans that the search has found, such as "Use plan 2: 640 ML, 25 min".
+pub fn offers(tab: BrowserTab) -> List<Text> { tab.texts(css("#best-plans .choices button")) }
+
+pub fn show_best_plans(tab: BrowserTab) {
+  tab.click("Show the best plans")
+  expect becomes_true(60s, () => not offers(tab).is_empty())
+}
+
+pub fn use_plan(tab: BrowserTab, number: Int) { tab.click(offers(tab)[number - 1]) }

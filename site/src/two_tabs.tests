@@ -1,6 +1,6 @@
 import random
 import test_tabs { BrowserTab, css, open_tab, wait }
-import ./steps { arrivals, go_to, put, ships_in, totals, two_going_up }
+import ./steps { add_ship, arrivals, board, go_to, put, ships_in, totals, two_going_up }
 
 with test_tabs
 
@@ -17,11 +17,7 @@ test "a removed ship comes back by Undo after another tab's work on another day"
   (first, second) = (two_going_up(), open_tab("/"))
   go_to(first, "Your own day")
   first.click("Ships and limits")
-  for name in ["Alder", "Birch"] {
-    first.type("Name", name)
-    first.click("Add ship")
-  }
-
+  for name in ["Alder", "Birch"] { add_ship(first, name) }
   for button in ["Remove Birch", "Done"] { first.click(button) }
   put(second, "Marigold", "last in the wide lane")
   expect notices(first) == [] and first.is_enabled("Undo")
@@ -62,15 +58,13 @@ test "a notice names the day whose steps another tab ended, and stays until it's
 // Each has an Undo and a Redo of its own. The season stays on its first day.
 const titles: List<Text> = ["Last rains", "Giants", "Your own day", "The season"]
 
-fn board(tab: BrowserTab) -> List<Text> { tab.texts(css("#arrivals, .lane, #totals")) }
-
 fn change_something(tab: BrowserTab, number: Int) {
   if arrivals(tab).first() is some(name) {
     put(tab, name, "last in the wide lane")
   } else if tab.is_visible("Ships and limits") {
     tab.click("Ships and limits")
-    tab.type("Name", "{number}")
-    for button in ["Add ship", "Done"] { tab.click(button) }
+    add_ship(tab, "{number}")
+    tab.click("Done")
   } else {
     tab.click("Clear")
   }

@@ -4,8 +4,8 @@ import ../rules/schedule { Cost }
 import ../words
 import ../rules/season_helpers { named, passing_season }
 import ../steps {
-  arrivals, finish_first_day, go_to, go_to_day, hold_over, open_season, plan_lane, put, ship,
-  ships_in, totals, two_going_up,
+  arrivals, cost_shown, finish_first_day, go_to, go_to_day, hold_over, open_season, plan_lane, put,
+  ship, ships_in, two_going_up,
 }
 
 with test_tabs
@@ -161,8 +161,6 @@ test "a lifted passage goes to a lane from a click anywhere down its list" {
 fn top_of(tab: BrowserTab, target: Str) -> F64 { tab.bounding_box(target).y }
 fn strip_top(tab: BrowserTab) -> F64 { top_of(tab, css("#arrivals")) }
 
-fn cost(tab: BrowserTab) -> Text { totals(tab)[..2].map(it => it.cut(' ').0).join(" and ") }
-
 // Scrolls the page until the target's lower edge is this far from the top of the window.
 fn bring_to(tab: BrowserTab, target: Str, y: F64) {
   box = tab.bounding_box(target)
@@ -226,7 +224,8 @@ test "a slow tap, or a click that slips, leaves a ship that's just above the str
     if tool == :mouse { slide(tab, tool, Point { ..start, x: start.x + 6.0 }) }
     wait(time)
     release(tab, tool)
-    expect ships_in(tab, "narrow") == ["Marigold", "Osprey"] and cost(tab) == "120 and 20"
+    expect ships_in(tab, "narrow") == ["Marigold", "Osprey"]
+      and cost_shown(tab) == Cost { water: 120, waiting: 20 }
     expect tab.is_disabled("Undo") and top_of(tab, osprey) == top
     tab.press("escape")
   }
@@ -239,7 +238,7 @@ test "a ship that's carried down onto the strip goes back to the arrivals" {
   slide(tab, :finger, strip)
   expect tab.texts(css(".aimed")) == ["Send Osprey back"]
   tab.finger_up()
-  expect arrivals(tab)[0] == "Osprey" and cost(tab) == "0 and 0"
+  expect arrivals(tab)[0] == "Osprey" and cost_shown(tab) == Cost { water: 0, waiting: 0 }
 }
 
 // Each has shared passages. In the season, the arrivals also list a ship that's held over.
@@ -320,17 +319,19 @@ test "a passage that's dropped on the arrivals goes back whole, and on the title
   tab = two_going_up()
   tab.resize(1400, 900)
   plan_lane(tab, "wide", "Wren + Juniper")
-  expect cost(tab) == "320 and 35"
+  expect cost_shown(tab) == Cost { water: 320, waiting: 35 }
   lift(tab, :mouse, "Move the passage of Wren and Juniper")
   slide(tab, :mouse, middle_of(tab, ship("Calypso")))
   shown = tab.texts(css(".aimed"))
   tab.pointer_up()
   expect arrivals(tab) == ["Calypso", "Atlas", "Wren", "Juniper"]
-  expect ships_in(tab, "narrow") == ["Marigold", "Osprey"] and cost(tab) == "120 and 20"
+  expect ships_in(tab, "narrow") == ["Marigold", "Osprey"]
+    and cost_shown(tab) == Cost { water: 120, waiting: 20 }
   expect shown == ["Send Wren and Juniper back"]
 
   tab.click("Undo")
-  expect ships_in(tab, "wide") == ["Wren", "Juniper"] and cost(tab) == "320 and 35"
+  expect ships_in(tab, "wide") == ["Wren", "Juniper"]
+    and cost_shown(tab) == Cost { water: 320, waiting: 35 }
   before = lineup(tab)
   lift(tab, :mouse, "Move the passage of Osprey")
   slide(tab, :mouse, middle_of(tab, css("h1")))
@@ -345,18 +346,13 @@ fn is_in(tab: BrowserTab, selector: Str, point: Point) -> Bool {
     .any(box => box.x <= point.x <= box.x + box.width and box.y <= point.y <= box.y + box.height)
 }
 
-fn figures(tab: BrowserTab) -> Cost {
-  both = tab.texts(css("#water b, #waiting b")).filter_map(it => it.replace(",", "").to_int())
-  Cost { water: both[0], waiting: both[1] }
-}
-
 test "wherever a ship or a passage is dropped, it does what that place means and the page showed" {
   set_time_limit(120s)
   (width, height, is_season) = each((390, 844, true), (1024, 800, false), (1400, 900, true))
   var dice = random.new(width)
   tab = busy_board(is_season, width, height)
   for _ in 0..14 {
-    (before, waiting, old_cost) = (lineup(tab), arrivals(tab), figures(tab))
+    (before, waiting, old_cost) = (lineup(tab), arrivals(tab), cost_shown(tab))
     passages = before[0] + before[1]
     passage = passages[dice.below(passages.size)]
     is_whole = dice.chance(0.7)
@@ -389,7 +385,7 @@ test "wherever a ship or a passage is dropped, it does what that place means and
     } else if not is_on_lane or is_refused or shown.is_empty() {
       expect after == before and shown.size == Int(is_refused)
     } else {
-      expect shown[0].ends_with(words.change(figures(tab).minus(old_cost)))
+      expect shown[0].ends_with(words.change(cost_shown(tab).minus(old_cost)))
       expect arrivals(tab) == waiting
       expect not is_whole or (after[0] + after[1]).sorted() == passages.sorted()
     }
@@ -452,7 +448,8 @@ test "on a phone, a ship or a passage that waits above the strip is carried to t
   lift(tab, :finger, each(ship("Marigold"), "Move the passage of Marigold"))
   hover_above_strip(tab, :finger, 195.0, 15.0)
   drop_last_in(tab, :finger, :wide)
-  expect ships_in(tab, "wide") == ["Marigold"] and cost(tab) == "200 and 0"
+  expect ships_in(tab, "wide") == ["Marigold"]
+    and cost_shown(tab) == Cost { water: 200, waiting: 0 }
 }
 
 test "in a small window, Finch is carried from the top of Drought's narrow lane to its end" {
@@ -461,7 +458,7 @@ test "in a small window, Finch is carried from the top of Drought's narrow lane 
   go_to(tab, "Drought")
   plan_lane(tab, "narrow", "Finch, Sirocco + Swift, Ember, Zephyr, Sonora + Gecko, Ochre")
   plan_lane(tab, "wide", "Acacia, Mirage + Agave, Kalahari, Atacama")
-  expect cost(tab) == "760 and 310"
+  expect cost_shown(tab) == Cost { water: 760, waiting: 310 }
   tab.resize(1024, 700)
   bring_to(tab, ship("Finch"), 300.0)
   lift(tab, :mouse, ship("Finch"))

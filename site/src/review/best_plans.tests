@@ -1,18 +1,20 @@
-import test_tabs { BrowserTab, becomes_true, css, wait }
+import test_tabs { BrowserTab, css, wait }
 import ../rules/canal { Level, Meters, Ship }
 import ../rules/helpers { down, up }
 import ../rules/plan { Plan }
 import ../rules/saved_day { SavedDay }
 import ../rules/schedule { Opening }
 import ../rules/season_helpers { passing_season }
-import ../steps { go_to_day, hold_over, open_saved_day, open_season, put, totals, two_going_up }
+import ../steps {
+  go_to_day, hold_over, offers, open_saved_day, open_season, put, show_best_plans, totals,
+  two_going_up, use_plan,
+}
 
 with test_tabs
 
 test "the best plans are charted, and each costs what its button says" {
   tab = two_going_up()
-  tab.click("Show the best plans")
-  wait(1s)
+  show_best_plans(tab)
 
   // The axes run to 769 ML and 109 minutes.
   expect tab.attribute(css("#best-plans polyline"), "points") == "297,72 432,155"
@@ -30,15 +32,8 @@ test "one day's plans aren't offered on another" {
   tab.click("Show the best plans")
   tab.click("Giants")
   wait(1s)
-  expect tab.count(css(".choices button")) == 0 and tab.is_enabled("Show the best plans")
+  expect offers(tab).is_empty() and tab.is_enabled("Show the best plans")
 }
-
-fn show_best_plans(tab: BrowserTab) {
-  tab.click("Show the best plans")
-  expect becomes_true(60s, () => tab.count(css(".choices button")) > 0)
-}
-
-fn use_plan(tab: BrowserTab, number: Int) { tab.click(css(".choices button:nth-child({number})")) }
 
 // Each of the chart's words and numbers that lies over another, or on a disc that isn't its own.
 fn clashes(tab: BrowserTab) -> List<(Text, Text)> {
@@ -97,7 +92,7 @@ test "two plans that cost nearly the same both show their numbers" {
 // The chart is read with no plan and with the first, a middle and the last in use, on a wide
 // screen and on a phone, whose text is larger.
 fn expect_readable_chart(tab: BrowserTab) {
-  plans = tab.count(css(".choices button"))
+  plans = offers(tab).size
   for number in [0, 1, (plans + 1) / 2, plans] {
     if number > 0 { use_plan(tab, number) }
     for window in [1280, 360] {
@@ -144,14 +139,14 @@ test "nothing covers a number or a label when a limit is 0, or squeezes the poin
   set_time_limit(120s)
   (water, waiting) = each((0, 0), (99_999, 400), (1500, 99_999), (99_999, 99_999))
   tab = open_chart(straggling_ships(12), Cost { water, waiting })
-  expect tab.count(css(".choices button")) >= 10
+  expect offers(tab).size >= 10
   expect_readable_chart(tab)
 }
 
 test "a chart of 24 plans has room for all their numbers" {
   set_time_limit(480s)
   tab = open_chart(straggling_ships(20), Cost { water: 1500, waiting: 400 })
-  expect tab.count(css(".choices button")) == 24
+  expect offers(tab).size == 24
   expect_readable_chart(tab)
 }
 
@@ -162,7 +157,7 @@ test "in the season, found plans cost what they say, and go once an earlier day 
   show_best_plans(tab)
   use_plan(tab, 1)
   (water, waiting) = (tab.texts(css("#water b"))[0], tab.texts(css("#waiting b"))[0])
-  expect tab.texts(css(".choices button"))[0] == "Use plan 1: {water} ML, {waiting} min"
+  expect offers(tab)[0] == "Use plan 1: {water} ML, {waiting} min"
   expect tab.texts(css("#best-plans .limit")) == ["120 min", "410 ML"]
 
   // These change just the allowance, just the ships, and just the levels.
@@ -174,7 +169,7 @@ test "in the season, found plans cost what they say, and go once an earlier day 
   }
 
   go_to_day(tab, 2)
-  expect tab.count(css(".choices button")) == 0 and tab.is_enabled("Show the best plans")
+  expect offers(tab).is_empty() and tab.is_enabled("Show the best plans")
 }
 
 test "each set day is offered the best plans that there are, and each costs what it says" {
@@ -189,9 +184,8 @@ test "each set day is offered the best plans that there are, and each costs what
   tab = two_going_up()
   tab.click(title)
   show_best_plans(tab)
-  offers = tab.texts(css(".choices button"))
   var used = List<Text>()
-  for at, offer in offers {
+  for at, offer in offers(tab) {
     use_plan(tab, at + 1)
     figures = tab.texts(css("#water b, #waiting b"))
     expect offer == "Use plan {at + 1}: {figures[0]} ML, {figures[1]} min"

@@ -1,10 +1,10 @@
 import random
-import test_tabs { BrowserTab, css, open_tab, role, wait }
+import test_tabs { BrowserTab, css, open_tab, role }
 import ../rules/season { Season }
 import ../rules/season_helpers { passing_plans, passing_season }
 import ../steps {
-  arrivals, go_to, go_to_day, hold_over, left_in_chambers, open_season, opening_levels, plan_lane,
-  put, ship, ships_in, totals, two_going_up, whereabouts,
+  arrivals, go_to, go_to_day, hold_over, left_in_chambers, offers, open_season, opening_levels,
+  plan_lane, put, ship, ships_in, show_best_plans, totals, two_going_up, whereabouts,
 }
 
 with test_tabs
@@ -129,12 +129,11 @@ test "another tab's save ends the season's Undo just if it's in the season, and 
 test "a search or a ship in hand doesn't pass between the two Last rains" {
   tab = two_going_up()
   tab.click("Clear")
-  tab.click("Show the best plans")
-  wait(1s)
+  show_best_plans(tab)
   tab.click(ship("Wren"))
-  expect tab.count(css(".spot")) == 2 and tab.count(css(".choices button")) == 2
+  expect tab.count(css(".spot")) == 2 and offers(tab).size == 2
   go_to(tab, "The season")
-  expect tab.count(css(".spot, .choices button")) == 0
+  expect tab.count(css(".spot")) == 0 and offers(tab).is_empty()
 }
 
 test "a damaged season keeps what it can and says so, and the practice days don't notice" {

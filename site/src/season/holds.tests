@@ -1,10 +1,10 @@
-import test_tabs { BrowserTab, becomes_true, css }
+import test_tabs { BrowserTab, css }
 import ../rules/lessons { Lesson }
 import ../rules/season { Season }
 import ../rules/season_helpers { named, passing_season, sketch_of }
 import ../steps {
-  arrivals, go_to, go_to_day, hold_over, lockages_in, open_season, opening_levels, plan_lane, ship,
-  ships_in, totals, whereabouts,
+  arrivals, go_to, go_to_day, hold_over, lockages_in, offers, open_season, opening_levels,
+  plan_lane, ship, ships_in, show_best_plans, totals, whereabouts,
 }
 
 with test_tabs
@@ -44,10 +44,9 @@ test "the search plans a held ship on the next day alone, and Use plan keeps the
   tab = with_papaya_held()
   number = each(2, 3)
   go_to_day(tab, number)
-  tab.click("Show the best plans")
-  expect becomes_true(60s, () => tab.count(css(".choices button")) > 0)
-  for at in 0..tab.count(css(".choices button")) {
-    tab.click(css(".choices button:nth-child({at + 1})"))
+  show_best_plans(tab)
+  for offer in offers(tab) {
+    tab.click(offer)
     expect arrivals(tab).is_empty() and tab.count(ship("Papaya")) == Int(number == 3)
   }
 
