@@ -1,52 +1,62 @@
 import random
 import test_tabs { BrowserTab, css, open_tab, wait }
+import ../rules/canal { Lane }
 import ../rules/schedule { Cost }
-import ../words
 import ../rules/season_helpers { named, passing_season }
 import ../steps {
   arrivals, cost_shown, finish_first_day, go_to, go_to_day, hold_over, open_season, plan_lane, put,
   ship, ships_in, two_going_up,
 }
+import ../words
+import ./pointer {
+  Tool, bottom_of, bring_to, carry, lift, middle_of, point_in, press, release, slide, top_of,
+}
 
 with test_tabs
 
-fn carry(tab: BrowserTab, name: Str, to: Str) {
-  tab.point_at(ship(name), 5.0, 5.0)
-  tab.pointer_down()
-  tab.point_at(css(to), 30.0, 8.0)
-  tab.point_at(css(to), 40.0, 10.0)
-}
+fn last_spot(lane: Lane) -> Text { css("#lane-{lane.name} .last-spot") }
 
-fn drop_on(tab: BrowserTab, name: Str, to: Str) {
-  carry(tab, name, to)
-  tab.pointer_up()
+// Each lane's passages, such as "Wren + Juniper".
+fn lineup(tab: BrowserTab) -> List<List<Text>> {
+  Lane.all.map(lane => {
+    rows = "#lane-{lane.name} .sortable-row"
+    List.filled_by(tab.count(css(rows)), at => {
+      tab.texts(css("{rows}:nth-of-type({at + 1}) .ship strong")).join(" + ")
+    })
+  })
 }
 
 test "ships are dragged to a lane, into a passage, and back to the arrivals" {
   tab = two_going_up()
-  drop_on(tab, "Wren", "#lane-wide .last-spot")
-  carry(tab, "Juniper", "#lane-wide .chamber")
+  carry(tab, ship("Wren"), last_spot(:wide))
+  release(tab, :mouse)
+  carry(tab, ship("Juniper"), css("#lane-wide .chamber"))
   expect tab.texts(css(".aimed")) == ["Share: +0 ML, +15 min"] and tab.is_visible(css(".carried"))
-  tab.pointer_up()
+  release(tab, :mouse)
   expect ships_in(tab, "wide") == ["Wren", "Juniper"] and tab.count(css("#lane-wide .passage")) == 1
-  drop_on(tab, "Wren", "#arrivals")
+  carry(tab, ship("Wren"), css("#arrivals"))
+  release(tab, :mouse)
   expect arrivals(tab) == ["Calypso", "Atlas", "Wren"]
 }
 
 test "a ship is dragged between two passages" {
   tab = two_going_up()
-  drop_on(tab, "Calypso", ".unloaded")
+  carry(tab, ship("Calypso"), css(".unloaded"))
+  release(tab, :mouse)
   expect ships_in(tab, "narrow") == ["Marigold", "Calypso", "Osprey"]
 }
 
 test "a drag that's refused, missed, canceled or ends where it began changes nothing" {
   tab = two_going_up()
-  drop_on(tab, "Osprey", "#ship-0")
-  drop_on(tab, "Osprey", "h1")
-  drop_on(tab, "Osprey", "#ship-1")
-  carry(tab, "Osprey", "#lane-wide .last-spot")
+  for target in ["#ship-0", "h1", "#ship-1"] {
+    carry(tab, ship("Osprey"), css(target))
+    expect tab.is_visible(css(".carried"))
+    release(tab, :mouse)
+  }
+
+  carry(tab, ship("Osprey"), last_spot(:wide))
   tab.press("escape")
-  tab.pointer_up()
+  release(tab, :mouse)
   expect ships_in(tab, "narrow") == ["Marigold", "Osprey"]
   expect tab.count(css(".toast")) == 1 and tab.count(css(".spot, .carried")) == 0
 }
@@ -54,10 +64,9 @@ test "a drag that's refused, missed, canceled or ends where it began changes not
 test "a finger rests on a ship to lift it, and an interrupted touch drops nothing" {
   tab = two_going_up()
   is_interrupted = each(true, false)
-  tab.finger_down(ship("Calypso"), 5.0, 5.0)
-  wait(1s)
-  tab.finger_move(css("#lane-wide .last-spot"), 40.0, 10.0)
-  if is_interrupted { tab.cancel_touch() } else { tab.finger_up() }
+  lift(tab, :finger, ship("Calypso"))
+  slide(tab, :finger, middle_of(tab, last_spot(:wide)))
+  if is_interrupted { tab.cancel_touch() } else { release(tab, :finger) }
   expect ships_in(tab, "wide").has("Calypso") == not is_interrupted
   expect tab.count(css(".spot")) == 0
 }
@@ -76,22 +85,19 @@ test "a whole passage moves by its handle, unless the other lane is too small" {
 
 test "a passage is dragged by its handle to a lane that has none" {
   tab = two_going_up()
-  tab.point_at("Move the passage of Marigold", 10.0, 10.0)
-  tab.pointer_down()
-  for x in [10.0, 20.0] { tab.point_at(css("#lane-wide .last-spot"), x, 20.0) }
-  wait(100ms)
-  tab.pointer_up()
+  carry(tab, "Move the passage of Marigold", last_spot(:wide))
+  release(tab, :mouse)
   expect ships_in(tab, "wide") == ["Marigold"]
 }
 
-test "the page scrolls while a ship is held at its edge" {
+test "the page scrolls while a ship is kept at its edge" {
   tab = two_going_up()
   lane = css("#lane-wide")
-  top = tab.bounding_box(lane).y
-  carry(tab, "Wren", "#lane-wide")
-  tab.point_at(lane, 40.0, 795.0 - top)
+  top = top_of(tab, lane)
+  lift(tab, :mouse, ship("Wren"))
+  slide(tab, :mouse, Point { ..middle_of(tab, lane), y: 795.0 })
   wait(500ms)
-  expect tab.bounding_box(lane).y < top - 50.0
+  expect top_of(tab, lane) < top - 50.0
 }
 
 // The page is scrolled so that the totals, which stay at the top, cover some of the narrow lane.
@@ -107,40 +113,33 @@ fn scrolled_under_totals(width: Int) -> BrowserTab {
 
 test "a ship that's dropped on a phone's totals stays where it was" {
   tab = scrolled_under_totals(390)
-  carry(tab, "Osprey", "#water p")
+  carry(tab, ship("Osprey"), css("#water p"))
   hidden = tab.bounding_box(css("#spot-narrow-1-0"))
   expect 0.0 < hidden.y and hidden.y + hidden.height < tab.bounding_box(css(".totals")).height
-  tab.point_at(css(".totals"), 100.0, hidden.y + 10.0)
-  tab.pointer_up()
+  slide(tab, :mouse, point_in(tab, css(".totals"), 100.0, hidden.y + 10.0))
+  release(tab, :mouse)
   expect ships_in(tab, "narrow") == ["Marigold", "Calypso", "Osprey", "Wren", "Juniper"]
 }
 
 test "in any small window, a drag aims at a lane just where that can be seen" {
   set_time_limit(120s)
   tab = scrolled_under_totals(each(390, 820, 1100))
-  carry(tab, "Wren", "#ship-1")
+  carry(tab, ship("Wren"), css("#ship-1"))
   (totals, lane) = (tab.bounding_box(css(".totals")), tab.bounding_box(css("#lane-narrow")))
   own_passage = tab.bounding_box(css(".home"))
 
   // Any higher, and the page would scroll.
   for y in 70..own_passage.y.to_int_clamped(0, 700) by 25 {
-    tab.point_at(css("#lane-narrow"), 100.0, F64(y) - lane.y)
+    slide(tab, :mouse, Point { x: lane.x + 100.0, y: F64(y) })
     expect tab.count(css(".aimed")) == Int(F64(y) > totals.y + totals.height)
   }
-}
-
-fn click_at(tab: BrowserTab, target: Str, x: F64, y: F64) {
-  tab.point_at(css(target), x, y)
-  tab.pointer_down()
-  tab.pointer_up()
 }
 
 test "a click on a passage's handle, and then on an empty lane's box, moves it there" {
   tab = two_going_up()
   tab.click("Move the passage of Marigold")
-  (lane, box) =
-    (tab.bounding_box(css("#lane-wide")), tab.bounding_box(css("#lane-wide .last-spot")))
-  click_at(tab, "#lane-wide", 80.0, box.y - lane.y + 30.0)
+  press(tab, :mouse, point_in(tab, last_spot(:wide), 80.0, 30.0))
+  release(tab, :mouse)
   expect ships_in(tab, "wide") == ["Marigold"]
 }
 
@@ -148,68 +147,24 @@ test "a lifted passage goes to a lane from a click anywhere down its list" {
   set_time_limit(120s)
   tab = two_going_up()
   if each(false, true) { put(tab, "Atlas", "last in the wide lane") }
-  (lane, list) =
-    (tab.bounding_box(css("#lane-wide")), tab.bounding_box(css("#lane-wide .sortable")))
-  for y in 5..list.height.to_int_clamped(0, 800) by 35 {
+  list = css("#lane-wide .sortable")
+  for y in 5..tab.bounding_box(list).height.to_int_clamped(0, 800) by 35 {
     tab.click("Move the passage of Marigold")
-    click_at(tab, "#lane-wide", 80.0, list.y - lane.y + F64(y))
+    press(tab, :mouse, point_in(tab, list, 80.0, F64(y)))
+    release(tab, :mouse)
     expect ships_in(tab, "wide").has("Marigold")
     tab.click("Undo")
   }
 }
 
-fn top_of(tab: BrowserTab, target: Str) -> F64 { tab.bounding_box(target).y }
 fn strip_top(tab: BrowserTab) -> F64 { top_of(tab, css("#arrivals")) }
-
-// Scrolls the page until the target's lower edge is this far from the top of the window.
-fn bring_to(tab: BrowserTab, target: Str, y: F64) {
-  box = tab.bounding_box(target)
-  tab.scroll_by(css("body"), 0.0, box.y + box.height - y)
-}
 
 fn osprey_above_strip(width: Int, height: Int) -> BrowserTab {
   tab = two_going_up()
   tab.resize(width, height)
   bring_to(tab, css("#ship-1"), F64(height) - tab.bounding_box(css("#arrivals")).height - 4.0)
-  expect (strip_top(tab) - top_of(tab, css("#ship-1")) - 82.0 - 4.0).abs() < 1.0
+  expect (strip_top(tab) - bottom_of(tab, css("#ship-1")) - 4.0).abs() < 1.0
   tab
-}
-
-type Tool = mouse | finger
-
-// These go by the window, since a step that names an element first scrolls it into view.
-fn press(tab: BrowserTab, tool: Tool, at: Point) {
-  y = at.y - top_of(tab, css("body"))
-  if tool == :finger {
-    tab.finger_down(css("body"), at.x, y)
-  } else {
-    tab.point_at(css("body"), at.x, y)
-    tab.pointer_down()
-  }
-}
-
-fn slide(tab: BrowserTab, tool: Tool, to: Point) {
-  y = to.y - top_of(tab, css("body"))
-  if tool == :finger {
-    tab.finger_move(css("body"), to.x, y)
-  } else {
-    tab.point_at(css("body"), to.x, y)
-  }
-}
-
-fn release(tab: BrowserTab, tool: Tool) {
-  if tool == :finger { tab.finger_up() } else { tab.pointer_up() }
-}
-
-fn middle_of(tab: BrowserTab, target: Str) -> Point {
-  box = tab.bounding_box(target)
-  Point { x: box.x + box.width / 2.0, y: box.y + box.height / 2.0 }
-}
-
-// A finger has to rest on a ship to lift it.
-fn lift(tab: BrowserTab, tool: Tool, target: Str) {
-  press(tab, tool, middle_of(tab, target))
-  wait(400ms)
 }
 
 test "a slow tap, or a click that slips, leaves a ship that's just above the strip in the plan" {
@@ -237,7 +192,7 @@ test "a ship that's carried down onto the strip goes back to the arrivals" {
   lift(tab, :finger, css("#ship-1"))
   slide(tab, :finger, strip)
   expect tab.texts(css(".aimed")) == ["Send Osprey back"]
-  tab.finger_up()
+  release(tab, :finger)
   expect arrivals(tab)[0] == "Osprey" and cost_shown(tab) == Cost { water: 0, waiting: 0 }
 }
 
@@ -305,25 +260,14 @@ test "no press that ends where it began changes a plan, and none that stays ther
   }
 }
 
-// Each lane's passages, such as "Wren + Juniper".
-fn lineup(tab: BrowserTab) -> List<List<Text>> {
-  Lane.all.map(lane => {
-    rows = "#lane-{lane.name} .sortable-row"
-    List.filled_by(tab.count(css(rows)), at => {
-      tab.texts(css("{rows}:nth-of-type({at + 1}) .ship strong")).join(" + ")
-    })
-  })
-}
-
 test "a passage that's dropped on the arrivals goes back whole, and on the title stays put" {
   tab = two_going_up()
   tab.resize(1400, 900)
   plan_lane(tab, "wide", "Wren + Juniper")
   expect cost_shown(tab) == Cost { water: 320, waiting: 35 }
-  lift(tab, :mouse, "Move the passage of Wren and Juniper")
-  slide(tab, :mouse, middle_of(tab, ship("Calypso")))
+  carry(tab, "Move the passage of Wren and Juniper", ship("Calypso"))
   shown = tab.texts(css(".aimed"))
-  tab.pointer_up()
+  release(tab, :mouse)
   expect arrivals(tab) == ["Calypso", "Atlas", "Wren", "Juniper"]
   expect ships_in(tab, "narrow") == ["Marigold", "Osprey"]
     and cost_shown(tab) == Cost { water: 120, waiting: 20 }
@@ -333,9 +277,8 @@ test "a passage that's dropped on the arrivals goes back whole, and on the title
   expect ships_in(tab, "wide") == ["Wren", "Juniper"]
     and cost_shown(tab) == Cost { water: 320, waiting: 35 }
   before = lineup(tab)
-  lift(tab, :mouse, "Move the passage of Osprey")
-  slide(tab, :mouse, middle_of(tab, css("h1")))
-  tab.pointer_up()
+  carry(tab, "Move the passage of Osprey", css("h1"))
+  release(tab, :mouse)
   expect lineup(tab) == before and tab.is_enabled("Redo")
   tab.click("Undo")
   expect ships_in(tab, "wide") == ["Wren"]
@@ -404,9 +347,8 @@ test "a passage that's dropped on another takes its place, and doesn't join it" 
   )
   tab = two_going_up()
   plan_lane(tab, "wide", "Wren, Juniper")
-  lift(tab, :mouse, "Move the passage of {moved}")
-  slide(tab, :mouse, middle_of(tab, ship(onto)))
-  tab.pointer_up()
+  carry(tab, "Move the passage of {moved}", ship(onto))
+  release(tab, :mouse)
   expect lineup(tab).map(it => it.join(", ")).join("; ") == lanes
 }
 
@@ -417,13 +359,11 @@ test "a passage that's lifted by a click stays in sight, however far the page is
   bring_to(tab, handle, 300.0)
   top = top_of(tab, ship("Papaya"))
   press(tab, :mouse, middle_of(tab, handle))
-  tab.pointer_up()
+  release(tab, :mouse)
   wait(1s)
   expect tab.attribute(handle, "aria-pressed") == "true"
   expect (top_of(tab, ship("Papaya")) - top).abs() < 10.0
 }
-
-fn last_spot(lane: Lane) -> Text { css("#lane-{lane.name} .last-spot") }
 
 // Keeps what's carried this far above the strip, until the page has come to rest.
 fn hover_above_strip(tab: BrowserTab, tool: Tool, x: F64, gap: F64) {
@@ -487,6 +427,6 @@ test "in any window with a strip, a drag reaches the last place, and the strip s
   hover_above_strip(tab, :mouse, middle_of(tab, last_spot(:wide)).x, gap)
   expect Lane.all.all(lane => middle_of(tab, last_spot(lane)).y < strip.y)
   expect tab.bounding_box(css("#arrivals")) == strip
-  tab.pointer_up()
+  release(tab, :mouse)
   expect lineup(tab)[1].last() == "Saffron"
 }
