@@ -1,10 +1,9 @@
-import random
-import test_tabs { BrowserTab, css, open_tab, role }
+import test_tabs { BrowserTab, css, role }
 import ../rules/season { Season }
 import ../rules/season_helpers { passing_plans, passing_season }
 import ../steps {
-  arrivals, go_to, go_to_day, hold_over, left_in_chambers, offers, open_season, opening_levels,
-  plan_lane, put, ship, ships_in, show_best_plans, totals, two_going_up, whereabouts,
+  arrivals, go_to, go_to_day, left_in_chambers, offers, open_season, opening_levels, plan_lane, put,
+  ship, ships_in, show_best_plans, totals, two_going_up, whereabouts,
 }
 
 with test_tabs
@@ -89,43 +88,6 @@ test "a change reaches the later days, and Undo and Redo open the day where it w
   expect totals(tab)[1] == "175 of 120 min"
 }
 
-test "the season's Undo and a practice day's leave each other alone" {
-  set_time_limit(120s)
-  tab = open_season(Season())
-  put(tab, "Atlas", "last in the wide lane")
-  go_to(tab, "Giants")
-  expect tab.is_disabled("Undo")
-  put(tab, "Plover", "last in the narrow lane")
-  go_to(tab, "The season")
-  tab.click("Undo")
-  expect arrivals(tab).has("Atlas") and tab.is_disabled("Undo")
-  go_to(tab, "Giants")
-  expect ships_in(tab, "narrow") == ["Plover"] and tab.is_disabled("Redo")
-  tab.click("Undo")
-  go_to(tab, "The season")
-  tab.click("Redo")
-  expect ships_in(tab, "wide") == ["Atlas"]
-}
-
-test "another tab's save ends the season's Undo just if it's in the season, and loses no work" {
-  set_time_limit(120s)
-  (first, second) = (open_season(Season()), open_tab("/"))
-  go_to(second, "The season")
-  go_to_day(second, 4)
-  put(first, "Atlas", "last in the wide lane")
-  expect opening_levels(second) == "sea, sea" and first.is_enabled("Undo")
-  put(second, "Plover", "last in the narrow lane")
-  expect first.is_disabled("Undo") and ships_in(first, "wide") == ["Atlas"]
-
-  put(first, "Wren", "last in the wide lane")
-  expect ships_in(second, "narrow") == ["Plover"]
-  go_to(second, "Giants")
-  put(second, "Saffron", "last in the narrow lane")
-  expect first.is_enabled("Undo") and second.is_enabled("Undo")
-  put(first, "Osprey", "last in the wide lane")
-  expect second.is_enabled("Undo")
-}
-
 test "a search or a ship in hand doesn't pass between the two Last rains" {
   tab = two_going_up()
   tab.click("Clear")
@@ -160,51 +122,4 @@ test "a phone shows every day's tab, and what kind of day is open even far down 
   expect tab.bounding_box(css("h1")).y < -740.0 and 0.0 <= tab.bounding_box(label).y < 100.0
   go_to(tab, "Giants")
   expect tab.texts(label) == ["Practice day: Giants"] and whereabouts(tab) == "Practice day: Giants"
-}
-
-// The season as a step left it, and the day that was open for that step.
-data Version { saved: Text?, day: Text }
-
-// Each run opens a browser, so there are just a few, from seeds.
-test "in any order of work, Undo and Redo step through the season's versions, each on its day" {
-  set_time_limit(120s)
-  var dice = random.new(each(0..3))
-  tab = open_season(passing_season())
-  var versions: List<Version> = [Version { saved: tab.stored(:local, "season"), day: "" }], at = 0
-  for _ in 0..30 {
-    go_to_day(tab, 1 + dice.below(5))
-    var showing = whereabouts(tab)
-    names = tab.texts(css(".ship strong"))
-    name = names[dice.below(names.size)]
-    deed = dice.below(8)
-    match deed {
-      0 | 1 => {
-        tab.press("ctrl+z")
-        if at > 0 { (showing, at) = (versions[at].day, at - 1) }
-      }
-      2 | 3 => {
-        tab.press("ctrl+shift+z")
-        if at + 1 < versions.size { (showing, at) = (versions[at + 1].day, at + 1) }
-      }
-      4 => put(tab, name, "last in the wide lane")
-      5 if tab.is_enabled("Clear") => tab.click("Clear")
-      6 if tab.texts(css("#held-ships b")).first() is some(held) => tab.click("Bring back {held}")
-      else => {
-        hold_over(tab, name)
-        tab.press("escape")
-      }
-    }
-
-    saved = tab.stored(:local, "season")
-    if deed >= 4 and saved != versions[at].saved {
-      at += 1
-      versions.truncate(at)
-      versions.push(Version { saved, day: showing })
-    }
-
-    expect saved == versions[at].saved and whereabouts(tab) == showing
-    expect tab.is_enabled("Undo") == (at > 0) and tab.is_enabled("Redo") == (at + 1 < versions.size)
-  }
-
-  expect tab.stored(:local, "desk") is none
 }

@@ -1,6 +1,11 @@
+// What one tab's saves do to another tab's Undo and Redo.
 import random
 import test_tabs { BrowserTab, css, open_tab, wait }
-import ./steps { add_ship, arrivals, board, go_to, put, ships_in, totals, two_going_up }
+import ../rules/season { Season }
+import ../steps {
+  add_ship, arrivals, board, go_to, go_to_day, open_season, opening_levels, put, ships_in, totals,
+  two_going_up,
+}
 
 with test_tabs
 
@@ -12,6 +17,45 @@ fn notice_of(title: Str) -> Text {
 }
 
 fn can_step(tab: BrowserTab) -> (Bool, Bool) { (tab.is_enabled("Undo"), tab.is_enabled("Redo")) }
+
+test "two tabs work on different days, and neither undoes the other's work" {
+  (first, second) = (two_going_up(), open_tab("/"))
+  put(first, "Atlas", "last in the wide lane")
+  second.click("Giants")
+  put(second, "Plover", "last in the narrow lane")
+  expect first.is_enabled("Undo") and ships_in(first, "wide") == ["Atlas"]
+  first.click("Undo")
+  put(first, "Wren", "last in the wide lane")
+  expect ships_in(second, "narrow") == ["Plover"]
+}
+
+test "Undo doesn't erase what another tab did to a day while it wasn't showing here" {
+  (first, second) = (two_going_up(), open_tab("/"))
+  first.click("Clear")
+  go_to(first, "Giants")
+  put(second, "Atlas", "last in the wide lane")
+  go_to(first, "Last rains")
+  expect first.is_disabled("Undo") and ships_in(first, "wide") == ["Atlas"]
+}
+
+test "another tab's save ends the season's Undo just if it's in the season, and loses no work" {
+  set_time_limit(120s)
+  (first, second) = (open_season(Season()), open_tab("/"))
+  go_to(second, "The season")
+  go_to_day(second, 4)
+  put(first, "Atlas", "last in the wide lane")
+  expect opening_levels(second) == "sea, sea" and first.is_enabled("Undo")
+  put(second, "Plover", "last in the narrow lane")
+  expect first.is_disabled("Undo") and ships_in(first, "wide") == ["Atlas"]
+
+  put(first, "Wren", "last in the wide lane")
+  expect ships_in(second, "narrow") == ["Plover"]
+  go_to(second, "Giants")
+  put(second, "Saffron", "last in the narrow lane")
+  expect first.is_enabled("Undo") and second.is_enabled("Undo")
+  put(first, "Osprey", "last in the wide lane")
+  expect second.is_enabled("Undo")
+}
 
 test "a removed ship comes back by Undo after another tab's work on another day" {
   (first, second) = (two_going_up(), open_tab("/"))
