@@ -1,7 +1,8 @@
 import test_tabs { BrowserTab, css, open_blank_tab, role }
 import ./rules/canal { Lane }
 import ./steps {
-  arrivals, finish_first_day, go_to, open_own_day, put, ship, ships_in, totals, two_going_up,
+  arrivals, finish_first_day, go_to, go_to_day, lineup, open_own_day, opening_levels, put, ship,
+  ships_in, totals, two_going_up,
 }
 
 with test_tabs
@@ -53,6 +54,26 @@ const saved_own_day = """
 test "a day that an earlier version saved is still read" {
   expect totals(open_own_day(saved_own_day))
     == ["320 of 320 ML", "15 of 15 min", "Every ship is through, within both limits."]
+}
+
+// This is how the season has been saved since it was added. Wren is held over.
+const saved_season_text = """
+  \{"plans":[\{"narrow":[[100]],"wide":[[103]]},\{"narrow":[[104,200]],"wide":[]},
+  \{"narrow":[],"wide":[]},\{"narrow":[],"wide":[]},\{"narrow":[],"wide":[]}],"held":[104]}
+  """
+
+test "a season that an earlier version saved is still read" {
+  tab = open_blank_tab()
+  tab.store(:local, "season", saved_season_text)
+  tab.visit("/")
+  go_to(tab, "The season")
+  expect tab.count(role(:alert)) == 0
+  expect lineup(tab) == [["Marigold"], ["Atlas"]]
+  expect totals(tab)[..2] == ["200 of 500 ML", "0 of 90 min"]
+  expect arrivals(tab) == ["Osprey", "Calypso", "Juniper"]
+  go_to_day(tab, 2)
+  expect opening_levels(tab) == "lake, sea" and lineup(tab) == [["Wren + Pipit"], []]
+  expect totals(tab) == ["120 of 650 ML", "0 of 120 min", "Finish Last rains first."]
 }
 
 test "a saved ship that's too short, too large or named twice goes, with its passage" {

@@ -1,7 +1,7 @@
 // What the page tests do and read, in a scheduler's terms.
 import json
 import test_tabs { BrowserTab, becomes_true, css, open_blank_tab, open_tab }
-import ./rules/canal { Meters, Ship }
+import ./rules/canal { Lane, Meters, Ship }
 import ./rules/helpers { plan_of, up }
 import ./rules/plan { Plan }
 import ./rules/saved_day { SavedDay }
@@ -55,6 +55,16 @@ pub fn arrivals(tab: BrowserTab) -> List<Text> { tab.texts(css("#arrivals strong
 
 pub fn ships_in(tab: BrowserTab, lane: Str) -> List<Text> {
   tab.texts(css("#lane-{lane} .ship strong"))
+}
+
+// Each lane's passages, such as "Wren + Juniper".
+pub fn lineup(tab: BrowserTab) -> List<List<Text>> {
+  Lane.all.map(lane => {
+    rows = "#lane-{lane.name} .sortable-row"
+    List.filled_by(tab.count(css(rows)), at => {
+      tab.texts(css("{rows}:nth-of-type({at + 1}) .ship strong")).join(" + ")
+    })
+  })
 }
 
 // Each lockage's time and kind, and the water that it spends.
@@ -123,6 +133,11 @@ pub fn opening_levels(tab: BrowserTab) -> Text {
 pub fn hold_over(tab: BrowserTab, name: Str) {
   tab.click(ship(name))
   tab.click("Hold over")
+}
+
+// The ships that are marked "Held over".
+pub fn marked_ships(tab: BrowserTab) -> List<Text> {
+  tab.texts(css(".ship:has(.held-mark) strong"))
 }
 
 // Ships and limits has to be open. The ship's other details are whatever the form holds.

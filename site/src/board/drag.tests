@@ -2,10 +2,11 @@ import random
 import test_tabs { BrowserTab, css, open_tab, wait }
 import ../rules/canal { Lane }
 import ../rules/schedule { Cost }
+import ../rules/season { Season }
 import ../rules/season_helpers { named, passing_season }
 import ../steps {
-  arrivals, cost_shown, finish_first_day, go_to, go_to_day, hold_over, open_season, plan_lane, put,
-  ship, ships_in, two_going_up,
+  arrivals, cost_shown, finish_first_day, go_to, go_to_day, hold_over, lineup, marked_ships,
+  open_season, plan_lane, put, ship, ships_in, totals, two_going_up, whereabouts,
 }
 import ../words
 import ./pointer {
@@ -15,16 +16,6 @@ import ./pointer {
 with test_tabs
 
 fn last_spot(lane: Lane) -> Text { css("#lane-{lane.name} .last-spot") }
-
-// Each lane's passages, such as "Wren + Juniper".
-fn lineup(tab: BrowserTab) -> List<List<Text>> {
-  Lane.all.map(lane => {
-    rows = "#lane-{lane.name} .sortable-row"
-    List.filled_by(tab.count(css(rows)), at => {
-      tab.texts(css("{rows}:nth-of-type({at + 1}) .ship strong")).join(" + ")
-    })
-  })
-}
 
 test "ships are dragged to a lane, into a passage, and back to the arrivals" {
   tab = two_going_up()
@@ -350,6 +341,48 @@ test "a passage that's dropped on another takes its place, and doesn't join it" 
   carry(tab, "Move the passage of {moved}", ship(onto))
   release(tab, :mouse)
   expect lineup(tab).map(it => it.join(", ")).join("; ") == lanes
+}
+
+test "a dragged passage is told why it's refused or what it saves, and Escape ends the drag" {
+  tab = two_going_up()
+  tab.resize(1400, 900)
+  plan_lane(tab, "wide", "Wren + Juniper, Atlas")
+  expect cost_shown(tab) == Cost { water: 520, waiting: 140 }
+  before = lineup(tab)
+  carry(tab, "Move the passage of Atlas", last_spot(:narrow))
+  expect tab.texts(css(".aimed")) == ["Too wide: the limit is 36 m"]
+  release(tab, :mouse)
+  expect tab.is_visible("Atlas can't go there. Too wide: the limit is 36 m.")
+  expect lineup(tab) == before
+
+  for is_canceled in [true, false] {
+    expect lineup(tab) == before
+    carry(tab, "Move the passage of Wren and Juniper", ship("Osprey"))
+    expect tab.texts(css(".aimed")) == ["Move here: −200 ML, −15 min"]
+    if is_canceled { tab.press("escape") }
+    release(tab, :mouse)
+  }
+
+  expect lineup(tab) == [["Marigold", "Wren + Juniper", "Osprey"], ["Atlas"]]
+  expect cost_shown(tab) == Cost { water: 320, waiting: 125 }
+}
+
+test "a ship that's dragged back with its passage stays held over, and Undo opens their day" {
+  set_time_limit(120s)
+  tab = open_season(Season())
+  hold_over(tab, "Wren")
+  go_to_day(tab, 2)
+  plan_lane(tab, "narrow", "Wren + Pipit")
+  expect totals(tab)[0] == "120 of 850 ML"
+  carry(tab, "Move the passage of Wren and Pipit", ship("Coral"))
+  release(tab, :mouse)
+  expect arrivals(tab)[..2] == ["Wren", "Pipit"] and totals(tab)[0] == "0 of 850 ML"
+  expect marked_ships(tab) == ["Wren"] and tab.texts(css("#holds-left")) == ["2 holds left"]
+
+  go_to_day(tab, 5)
+  tab.click("Undo")
+  expect whereabouts(tab) == "The season, day 2 of 5: Small craft"
+  expect lineup(tab) == [["Wren + Pipit"], []] and totals(tab)[0] == "120 of 850 ML"
 }
 
 test "a passage that's lifted by a click stays in sight, however far the page is scrolled" {

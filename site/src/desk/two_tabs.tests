@@ -3,8 +3,8 @@ import random
 import test_tabs { BrowserTab, css, open_tab, wait }
 import ../rules/season { Season }
 import ../steps {
-  add_ship, arrivals, board, go_to, go_to_day, open_season, opening_levels, put, ships_in, totals,
-  two_going_up,
+  add_ship, arrivals, board, go_to, go_to_day, hold_over, open_season, opening_levels, put,
+  ships_in, totals, two_going_up,
 }
 
 with test_tabs
@@ -97,6 +97,34 @@ test "a notice names the day whose steps another tab ended, and stays until it's
   expect ships_in(first, "narrow") == []
   go_to(first, "Last rains")
   expect can_step(first) == (false, false) and ships_in(first, "wide") == ["Atlas"]
+}
+
+test "a practice day's steps and the season's end apart, each with a notice of its own" {
+  set_time_limit(120s)
+  (first, second) = (two_going_up(), open_tab("/"))
+  go_to(first, "Your own day")
+  first.click("Ships and limits")
+  add_ship(first, "Alder")
+  first.click("Done")
+  go_to(first, "The season")
+  hold_over(first, "Wren")
+  first.click("Undo")
+  expect can_step(first) == (false, true)
+
+  go_to(second, "Your own day")
+  second.click("Ships and limits")
+  second.type("Waiting limit (min)", "99")
+  second.click("Done")
+  expect notices(first) == [notice_of("Your own day")] and can_step(first) == (false, true)
+
+  go_to(second, "The season")
+  hold_over(second, "Atlas")
+  expect can_step(first) == (false, false)
+  wait(1m)
+  expect notices(first) == [notice_of("the season"), notice_of("Your own day")]
+  go_to(first, "Your own day")
+  expect arrivals(first) == ["Alder"] and totals(first)[1] == "0 of 99 min"
+  expect can_step(first) == (false, false)
 }
 
 // Each has an Undo and a Redo of its own. The season stays on its first day.

@@ -4,9 +4,10 @@ import ../rules/helpers { down, up }
 import ../rules/plan { Plan }
 import ../rules/saved_day { SavedDay }
 import ../rules/schedule { Opening }
+import ../rules/season { Season }
 import ../rules/season_helpers { passing_season }
 import ../steps {
-  go_to_day, hold_over, offers, open_saved_day, open_season, put, show_best_plans, totals,
+  arrivals, go_to_day, hold_over, offers, open_saved_day, open_season, put, show_best_plans, totals,
   two_going_up, use_plan,
 }
 
@@ -194,4 +195,23 @@ test "each set day is offered the best plans that there are, and each costs what
   }
 
   expect used.join(", ") == best
+}
+
+test "a held ship makes Drought too large to search in full, and it's still offered whole plans" {
+  set_time_limit(120s)
+  tab = open_season(Season())
+  go_to_day(tab, 4)
+  hold_over(tab, "Sprat")
+  go_to_day(tab, 5)
+  expect arrivals(tab).size == 14
+  show_best_plans(tab)
+  expect offers(tab) == [
+    "Use plan 1: 720 ML, 225 min",
+    "Use plan 2: 760 ML, 220 min",
+    "Use plan 3: 840 ML, 145 min",
+    "Use plan 4: 960 ML, 120 min",
+  ]
+
+  use_plan(tab, 1)
+  expect arrivals(tab).is_empty() and totals(tab)[..2] == ["720 of 2,900 ML", "225 of 240 min"]
 }

@@ -3,14 +3,13 @@ import ../rules/lessons { Lesson }
 import ../rules/season { Season }
 import ../rules/season_helpers { named, passing_season, sketch_of }
 import ../steps {
-  arrivals, go_to, go_to_day, hold_over, lockages_in, offers, open_season, opening_levels,
-  plan_lane, ship, ships_in, show_best_plans, totals, whereabouts,
+  arrivals, go_to, go_to_day, hold_over, lockages_in, marked_ships, offers, open_season,
+  opening_levels, plan_lane, ship, ships_in, show_best_plans, totals, whereabouts,
 }
 
 with test_tabs
 
 fn held_ships(tab: BrowserTab) -> List<Text> { tab.texts(css("#held-ships b")) }
-fn marked_ships(tab: BrowserTab) -> List<Text> { tab.texts(css(".ship:has(.held-mark) strong")) }
 
 fn with_papaya_held() -> BrowserTab {
   var season = passing_season()
