@@ -1,6 +1,5 @@
 // The day that's open and its plan, which is saved in the browser. It's either a practice day or a
 // day of the season. Other files change them only by calling the functions here.
-import json
 import storage
 import extra/undo { History }
 import widgets/toasts
@@ -27,7 +26,7 @@ data Version { saved: SavedSeason, made_on: DayIndex }
 live store = storage.slot(
   "desk",
   first_visit(),
-  from_text: read_saved,
+  from_text: salvage.read_practice_days,
   on.outside_change: forget_overtaken_steps(),
 )
 
@@ -35,7 +34,7 @@ live store = storage.slot(
 live season_store = storage.slot(
   "season",
   SavedSeason(Season()),
-  from_text: read_season,
+  from_text: salvage.read_season,
   on.outside_change: forget_overtaken_steps(),
 )
 
@@ -111,22 +110,6 @@ fn first_visit() -> Saved {
   var plans = Map<Text, Sketch>()
   plans[Lesson.last_rains.name] = Sketch { narrow: [[0], [1]] }
   Saved { plans }
-}
-
-fn read_saved(text: Str) -> Saved? {
-  if json.try_decode<Saved>(text) is some(whole) { return whole }
-  parts = json.parse(text) catch _ { return none }
-  Saved {
-    plans: salvage.plans(parts.at("plans")),
-    own_day: salvage.own_day(parts.at("own_day")),
-    is_salvaged: true,
-  }
-}
-
-fn read_season(text: Str) -> SavedSeason? {
-  if json.try_decode<SavedSeason>(text) is some(whole) { return whole }
-  parts = json.parse(text) catch _ { return none }
-  salvage.season(parts.root())
 }
 
 fn day_for(chosen: Lesson) -> Day {

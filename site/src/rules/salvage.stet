@@ -1,14 +1,32 @@
-// Reads what it can of saved text that can't be read whole, so that one bad value costs no others.
+// Reads saved text. If that can't be read whole, it's read a part at a time, so that one bad value
+// costs no others. Text that isn't JSON gives none.
 import json { Node }
 import ./canal { Level, Ship }
 import ./day { Limit, max_ships }
 import ./saved_day { SavedDay }
+import ./saved_desk { Saved }
 import ./saved_season { SavedSeason }
 import ./schedule { Cost, Opening }
 import ./lessons { Lesson }
 import ./sketch { Sketch }
 
-pub fn plans(saved: Node) -> Map<Text, Sketch> {
+pub fn read_practice_days(text: Str) -> Saved? {
+  if json.try_decode<Saved>(text) is some(whole) { return whole }
+  parts = json.parse(text) catch _ { return none }
+  Saved {
+    plans: plans(parts.at("plans")),
+    own_day: own_day(parts.at("own_day")),
+    is_salvaged: true,
+  }
+}
+
+pub fn read_season(text: Str) -> SavedSeason? {
+  if json.try_decode<SavedSeason>(text) is some(whole) { return whole }
+  parts = json.parse(text) catch _ { return none }
+  season(parts.root())
+}
+
+fn plans(saved: Node) -> Map<Text, Sketch> {
   var found = Map<Text, Sketch>()
   for member in saved.as_object() else json.no_members {
     found[member.name] = member.value.decode<Sketch>() catch _ { continue }
@@ -18,7 +36,7 @@ pub fn plans(saved: Node) -> Map<Text, Sketch> {
 }
 
 // A limit or an opening level that can't be read is the blank day's.
-pub fn own_day(saved: Node) -> SavedDay {
+fn own_day(saved: Node) -> SavedDay {
   blank = Lesson.own_day.day()
   (opening, budget) = (saved.at("opening"), saved.at("budget"))
   SavedDay {
@@ -35,7 +53,7 @@ pub fn own_day(saved: Node) -> SavedDay {
 }
 
 // A plan that can't be read is empty, so that the later ones keep their days.
-pub fn season(saved: Node) -> SavedSeason {
+fn season(saved: Node) -> SavedSeason {
   var found = SavedSeason { plans: [], held: [], is_salvaged: true }
   for item in saved.at("plans").as_list() else json.no_items {
     found.plans.push(item.decode<Sketch>() catch _ { Sketch {} })

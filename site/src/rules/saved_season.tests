@@ -31,7 +31,7 @@ test "a saved plan keeps only the ships that are due on its day" {
 
 test "a plan or a hold that can't be read costs no other" {
   text = `{"plans":[{"narrow":7},{"wide":[[104]]}],"held":["Osprey",104]}`
-  saved = salvage.season(json.parse(text).root())
+  saved = salvage.read_season(text) else panic("the text is JSON")
   expect saved.restore().held == [named("Wren").id] and saved.is_damaged()
   expect saved.restore().plans[..2].map(it => Sketch(it)) == [Sketch {}, sketch_of("", "Wren")]
 }

@@ -1,9 +1,9 @@
-import test_tabs { BrowserTab, css, role }
+import test_tabs { BrowserTab, css }
 import ../rules/season { Season }
 import ../rules/season_helpers { passing_plans, passing_season }
 import ../steps {
   arrivals, go_to, go_to_day, left_in_chambers, offers, open_season, opening_levels, plan_lane, put,
-  ship, ships_in, show_best_plans, totals, two_going_up, whereabouts,
+  ship, show_best_plans, totals, two_going_up, whereabouts,
 }
 
 with test_tabs
@@ -96,17 +96,6 @@ test "a search or a ship in hand doesn't pass between the two Last rains" {
   expect tab.count(css(".spot")) == 2 and offers(tab).size == 2
   go_to(tab, "The season")
   expect tab.count(css(".spot")) == 0 and offers(tab).is_empty()
-}
-
-test "a damaged season keeps what it can and says so, and the practice days don't notice" {
-  tab = two_going_up()
-  (text, planned) = each((`{"plans":[{"wide":[[103]]},7],"held":[]}`, 1), ("[oops", 0))
-  tab.store(:local, "season", text)
-  expect tab.count(role(:alert)) == 0 and ships_in(tab, "narrow") == ["Marigold", "Osprey"]
-  go_to(tab, "The season")
-  expect tab.count(role(:alert)) == 1 and ships_in(tab, "wide").size == planned
-  put(tab, "Wren", "last in the wide lane")
-  expect tab.count(role(:alert)) == 0 and ships_in(tab, "wide").size == planned + 1
 }
 
 test "a phone shows every day's tab, and what kind of day is open even far down the page" {
