@@ -15,8 +15,8 @@ pub live commands: List<Command<Shortcut>> = [
 pub fn run(shortcut: Shortcut) {
   spots.return_focus_to_ship()
   match shortcut {
-    :undo => desk.step_back()
-    :redo => desk.step_forward()
+    :undo => desk.step(:back)
+    :redo => desk.step(:forward)
     :let_go => hand.let_go()
   }
 }

@@ -3,15 +3,15 @@ import icons { Icon }
 import widgets/dialog
 import widgets/tabs
 import ./day_editor { DayEditor }
-import ./desk { Choice }
+import ./desk
+import ./desk/choice { choices }
+import ./desk/saves
 import ./help { Help }
 import ./rules/fleet { all_days, day_count, lesson_on }
 import ./rules/made_up_day
 import ./rules/plan { Plan }
-import ./rules/lessons { Lesson }
+import ./rules/lessons
 import ./words
-
-const choices: List<Choice> = Lesson.all.map(lesson => Choice.practice(lesson)) + [Choice.season]
 
 pub view Masthead() {
   <header class="masthead">
@@ -78,10 +78,10 @@ pub view Briefing() {
     <div class="brief"><Whereabouts/><p>{lessons.brief(desk.lesson)}</p></div>
     <div class="tools">
       if desk.lesson == :own_day { <OwnDayButtons/> }
-      <button class="ghost small" disabled={not desk.can_undo} on.click={desk.step_back()}>
+      <button class="ghost small" disabled={not desk.can_undo} on.click={desk.step(:back)}>
         <Icon name={icons.undo_2}/>"Undo"
       </button>
-      <button class="ghost small" disabled={not desk.can_redo} on.click={desk.step_forward()}>
+      <button class="ghost small" disabled={not desk.can_redo} on.click={desk.step(:forward)}>
         <Icon name={icons.redo_2}/>"Redo"
       </button>
       <button class="ghost small" disabled={desk.plan.is_empty()} on.click={desk.adopt(Plan())}>
@@ -97,21 +97,21 @@ pub view Briefing() {
 
 // Owns up to anything that was saved and isn't showing.
 pub view Losses() {
-  if desk.is_damaged {
+  if saves.is_practice_damaged {
     <p class="alert warning" role="alert">
       "What this browser had saved couldn't all be read. Check your plans, and your own day's "
       "ships and limits."
     </p>
   }
-  if desk.is_in_season and desk.is_season_damaged {
+  if desk.is_in_season and saves.is_season_damaged {
     <p class="alert warning" role="alert">
       "What this browser had saved of the season couldn't all be read. Check its plans and holds."
     </p>
   }
-  if desk.lesson == :own_day and not desk.left_out_of_own_day.is_empty() {
+  if desk.lesson == :own_day and not saves.left_out_of_own_day.is_empty() {
     <p class="alert warning" role="alert">
       "Left out of this day, for a size or a name that it can't have: "
-      "{words.names(desk.left_out_of_own_day)}."
+      "{words.names(saves.left_out_of_own_day)}."
     </p>
   }
 }
