@@ -36,7 +36,7 @@ h2 { margin: 0; font: 700 1.15rem / 1.3 var(--font-heading) }
 .pictures { display: grid; grid-template-columns: 1fr 1fr; gap: 3px }
 
 .board { display: grid; grid-template-columns: 208px 33fr 40fr 280px; gap: 20px }
-.ledger { position: sticky; top: 12px; display: grid; gap: 18px; align-self: start }
+.costs { position: sticky; top: 12px; display: grid; gap: 18px; align-self: start }
 .column-head p { margin: 0; color: var(--muted-foreground); font-size: 0.78rem }
 
 .review {
@@ -54,7 +54,7 @@ h2 { margin: 0; font: 700 1.15rem / 1.3 var(--font-heading) }
   html { scroll-padding-block: 12.5rem 9rem }
   html:has(#hold-over, #held-ships) { scroll-padding-bottom: 15rem }
   .board { display: flex; flex-wrap: wrap }
-  .ledger { display: contents }
+  .costs { display: contents }
   .totals { position: sticky; top: 0; z-index: 4; flex: 100%; order: -1 }
   #lane-narrow { flex: 33 1 290px }
   #lane-wide { flex: 40 1 350px }

@@ -6,11 +6,11 @@ import widgets/tooltips
 import ./board/arrivals { Arrivals }
 import ./board/drag { CarriedShips }
 import ./board/lanes { Lanes }
+import ./costs/advice { Advice }
+import ./costs/totals { Totals }
 import ./day_editor { RefusedFigures }
 import ./desk
 import ./keys
-import ./ledger/advice { Advice }
-import ./ledger/totals { Totals }
 import ./masthead { Briefing, Losses, Masthead, SeasonDays }
 import ./replay/lock_picture { LockPicture }
 import ./replay/timeline { Timeline }
@@ -63,7 +63,7 @@ view OpenDay() {
   <div class="board">
     <Arrivals/>
     <Lanes/>
-    <aside class="ledger"><Totals/><Advice/></aside>
+    <aside class="costs"><Totals/><Advice/></aside>
   </div>
   if desk.is_in_season { <SeasonLedger/> }
   <div class="review"><ShipLog/><BestPlans/></div>

@@ -20,7 +20,7 @@ import ./rules/sketch { Sketch }
 // A day as it now stands.
 data Standing { day: Day, plan: Plan, verdict: Verdict }
 
-// Each tab has its own day open, and keeps its place in the season while it's on a practice day.
+// Each tab has a day open, and keeps its place in the season while it's on a practice day.
 live opened = storage.slot<Text>("day", "last_rains", area: :tab)
 live opened_in_season = storage.slot<Int>("season_day", 0, area: :tab)
 
@@ -131,7 +131,7 @@ pub fn hold_over(ship: Ship) {
   change_season(it => it.hold(index, ship))
 }
 
-pub fn bring_ship_back(ship: Ship) { change_season(it => it.bring_back(ship)) }
+pub fn bring_back(ship: Ship) { change_season(it => it.bring_back(ship)) }
 
 fn change_day(changing: Lesson, make_change: pure fn(edit Saved)) {
   undo.as_one_step(:practice(changing), () => saves.change_practice_days(make_change))

@@ -48,7 +48,7 @@ fn take_up(take load: Load) {
   hand.pick_up(load)
 }
 
-// The page scrolls when the load is held near its edge, which brings other spots under the pointer.
+// The page scrolls when the load is near its edge, which brings other spots under the pointer.
 task scroll_along {
   run while @is_dragging
 

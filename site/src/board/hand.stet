@@ -14,7 +14,8 @@ pub type Load = ship(Ship) | passage(List<Ship>)
 
 var load: Load? = none
 
-pub live held: Ship? = if @load is some(:ship(ship)) { ship } else { none }
+// The ship in hand, unless that's a whole passage.
+pub live single_ship: Ship? = if @load is some(:ship(ship)) { ship } else { none }
 pub live has_passage = @load is some(:passage(_))
 
 pub live ships: List<Ship> = match @load {
@@ -30,12 +31,12 @@ task let_go_at_changes {
   let_go()
 }
 
-pub fn is_holding(ship: Ship) -> Bool { @ships.any(it => it.id == ship.id) }
+pub fn has(ship: Ship) -> Bool { @ships.any(it => it.id == ship.id) }
 pub fn pick_up(take lifted: Load) { @load = lifted }
 pub fn let_go() { @load = none }
 
 pub fn is_already_at(spot: Spot) -> Bool {
-  spot.joins and desk.plan.ships_at(spot).any(ship => is_holding(ship))
+  spot.joins and desk.plan.ships_at(spot).any(ship => has(ship))
 }
 
 pub fn preview(spot: Spot) -> Preview {
@@ -68,7 +69,7 @@ pub fn send_back() {
 }
 
 pub fn hold_over() {
-  ship = @held else return
+  ship = @single_ship else return
   desk.hold_over(ship) catch reason {
     toasts.show("{ship.name} can't be held over. {words.hold_refusal(reason)}.")
     return

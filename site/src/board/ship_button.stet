@@ -9,7 +9,7 @@ pub view ShipButton(ship: Ship, children: view(), ...button) {
   <button
     id="ship-{ship.id}"
     class="plain ship from-{ship.from.name}"
-    aria-pressed={hand.is_holding(ship)}
+    aria-pressed={hand.has(ship)}
     on.click={choose(ship, event)}
     on.pointerdown={drag.begin(:ship(ship), event)}
     on.touchmove={if drag.is_dragging { event.prevent_default() }}
@@ -20,7 +20,7 @@ pub view ShipButton(ship: Ship, children: view(), ...button) {
 }
 
 fn choose(ship: Ship, click: PointerEvent) {
-  if hand.is_holding(ship) {
+  if hand.has(ship) {
     hand.let_go()
   } else {
     hand.pick_up(:ship(ship))

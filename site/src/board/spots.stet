@@ -7,7 +7,7 @@ import ../words
 import ./drag
 import ./hand
 
-// It covers its parent for as long as something is held.
+// It covers its parent for as long as something is in hand.
 pub view SpotButton(spot: Spot) {
   ship = hand.ships.first() else return
 
@@ -48,12 +48,12 @@ pub fn is_by_key(click: PointerEvent) -> Bool { click.click_count == 0 }
 
 // A spot's button goes once the ship is put down, which would leave the keyboard nowhere.
 pub fn keep_focus_on(ship: Ship, click: PointerEvent) {
-  if is_by_key(click) and hand.held is none { Window.focus("ship-{ship.id}") }
+  if is_by_key(click) and hand.single_ship is none { Window.focus("ship-{ship.id}") }
 }
 
 // A shortcut lets go of the ship or changes the plan, and either takes the spots away.
 pub fn return_focus_to_ship() {
-  if hand.held is some(ship) and page.exists(":is(.spot, .send-back, #hold-over):focus") {
+  if hand.single_ship is some(ship) and page.exists(":is(.spot, .send-back, #hold-over):focus") {
     Window.focus("ship-{ship.id}")
   }
 }

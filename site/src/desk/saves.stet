@@ -71,7 +71,7 @@ pub fn snapshot(chosen: Choice) -> Snapshot {
 
 pub fn return_to(kept: Snapshot) {
   match kept {
-    :practice(lesson, work) => @practice_store.change(saved => saved.bring_back(lesson, work))
+    :practice(lesson, work) => @practice_store.change(saved => saved.set_work(lesson, work))
     :season(saved) => @season_store.set(saved)
   }
 }

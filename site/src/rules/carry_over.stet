@@ -1,7 +1,7 @@
 // What each day of the season inherits from the days before it, and how it's judged.
 import ./canal { Ship }
 import ./day { Day, Verdict }
-import ./fleet { DayIndex, all_days, all_ships, day_count, lesson_on, own_day }
+import ./fleet { DayIndex, all_days, all_ships, day_count, lesson_on, home_day }
 import ./plan { Plan }
 import ./reckoning
 import ./schedule { Cost, Opening, Schedule }
@@ -168,12 +168,12 @@ spec fn filled(worked: Schedule) -> Int {
     + 200 * worked.lockages(:wide).count(it => it.from == :sea)
 }
 
-// Each ship is in just one day's arrivals or plan, once: its own day's, or the next if it's held.
+// Each ship is in just one day's arrivals or plan, once: its home day's, or the next if it's held.
 pub proof fn every_ship_has_one_place(season: Season, index: DayIndex, today: Day, ship: Ship) {
   require today.ships == season.ships(index) and all_ships.has(ship)
 
   spec plan = season.plans[index]
-  spec due = own_day(ship.id) + Int(season.held.has(ship.id))
+  spec due = home_day(ship.id) + Int(season.held.has(ship.id))
   claim 0 <= due < day_count
   claim today.unplanned(plan).count(it => it.id == ship.id) + plan.bookings(ship.id)
     == Int(index == due)

@@ -23,10 +23,11 @@ pub const all_ships: List<Ship> = all_days.flat_map(day => {
 })
 
 claim all_ships.size == 48
-claim every ship in all_ships { 0 <= own_day(ship.id) < 5 }
+claim every ship in all_ships { 0 <= home_day(ship.id) < 5 }
 claim every ship in all_ships { all_ships.count(it => it.id == ship.id) == 1 }
 
-pub fn own_day(id: Int) -> Int { id / 100 - 1 }
+// The day that a ship belongs to, on which it's due unless it's held over.
+pub fn home_day(id: Int) -> Int { id / 100 - 1 }
 
 // `held` has the ids of the ships that are held over.
 pub fn due_on(day: DayIndex, held: [Int]) -> List<Ship> {
@@ -36,21 +37,21 @@ pub fn due_on(day: DayIndex, held: [Int]) -> List<Ship> {
   }
 
   claim every ship in all_ships {
-    result.count(it => it.id == ship.id) == Int(day == own_day(ship.id) + Int(held.has(ship.id)))
+    result.count(it => it.id == ship.id) == Int(day == home_day(ship.id) + Int(held.has(ship.id)))
   }
 
   all_ships
-    .filter(ship => own_day(ship.id) + Int(held.has(ship.id)) == day)
+    .filter(ship => home_day(ship.id) + Int(held.has(ship.id)) == day)
     .map(ship => if held.has(ship.id) { Ship { ..ship, arrives: morning } } else { ship })
 }
 
-// A ship is due on its own day at its own time, or on the next at 06:00 if it's held.
+// A ship is due on its home day at its own time, or on the next at 06:00 if it's held.
 pub spec fn is_due(ship: Ship, day: Int, is_held: Bool) -> Bool {
   opaque
 
-  claim if result { day == own_day(ship.id) + Int(is_held) }
+  claim if result { day == home_day(ship.id) + Int(is_held) }
 
-  day == own_day(ship.id) + Int(is_held) and any own in all_ships {
+  day == home_day(ship.id) + Int(is_held) and any own in all_ships {
     ship == if is_held { Ship { ..own, arrives: 360 } } else { own }
   }
 }

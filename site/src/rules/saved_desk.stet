@@ -1,4 +1,5 @@
-// All that's saved in the browser, and each day's share of it.
+// The practice days as they're saved, and each one's share of that. The season is saved apart, in
+// saved_season.stet.
 import json { Json }
 import ./saved_day { SavedDay }
 import ./lessons { Lesson }
@@ -18,8 +19,8 @@ pub fn Saved.work_on(self, lesson: Lesson) -> Work {
   }
 }
 
-pub fn Saved.bring_back(edit self, lesson: Lesson, work: Work) {
-  // Whatever is brought back, every other day keeps its plan, its ships and its limits.
+pub fn Saved.set_work(edit self, lesson: Lesson, work: Work) {
+  // Whatever the work is, every other day keeps its plan, its ships and its limits.
   claim every other: Lesson {
     if other != lesson { @plans.get(other.name) == (old @plans).get(other.name) }
   }

@@ -1,6 +1,6 @@
 // The season as it's saved. The text may have been changed by hand, so it isn't yet a Season.
 import json { Json }
-import ./fleet { all_ships, day_count, own_day }
+import ./fleet { all_ships, day_count, home_day }
 import ./season { Season }
 import ./sketch { Sketch }
 
@@ -12,7 +12,7 @@ pub fn SavedSeason.new(season: Season) -> SavedSeason {
 }
 
 // Each hold is made afresh, so that nothing which was saved can get round the rules. A ship whose
-// hold is refused stays on its own day.
+// hold is refused stays on its home day.
 pub fn SavedSeason.restore(self) -> Season {
   claim every original: Season {
     if self == SavedSeason(original) { result == original }
@@ -25,7 +25,7 @@ pub fn SavedSeason.restore(self) -> Season {
     }
 
     ship = all_ships.first_where(it => it.id == id) else continue
-    restored.hold(own_day(id), ship) catch _ { continue }
+    restored.hold(home_day(id), ship) catch _ { continue }
   }
 
   for day in 0..min(day_count, @plans.size) {

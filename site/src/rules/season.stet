@@ -1,6 +1,6 @@
 // What the scheduler decides in a season: each day's plan, and which ships are held over.
 import ./canal { Lane, Ship }
-import ./fleet { DayIndex, all_ships, day_count, ids_differ, is_due, last_day, lesson_on, own_day }
+import ./fleet { DayIndex, all_ships, day_count, ids_differ, is_due, last_day, lesson_on, home_day }
 import ./plan { Plan, all_are_booked, lineup, lineup_without, rest_were_there }
 import ./sketch { Sketch }
 
@@ -17,7 +17,7 @@ pub type Season { pub readonly plans: List<Plan>, pub readonly held: List<Int> }
 // At most three ships are held, each of them once, and none from the last day.
 spec fn are_allowed(held: [Int]) -> Bool {
   held.size <= 3 and every id in held {
-    held.count(it => it == id) == 1 and own_day(id) < 4 and all_ships.any(ship => ship.id == id)
+    held.count(it => it == id) == 1 and home_day(id) < 4 and all_ships.any(ship => ship.id == id)
   }
 }
 
@@ -36,7 +36,7 @@ pub fn Season.ships(self, day: DayIndex) -> List<Ship> { fleet.due_on(day, @held
 
 // The ships that a day has left for the next.
 pub fn Season.held_from(self, day: DayIndex) -> List<Ship> {
-  all_ships.filter(ship => own_day(ship.id) == day and @held.has(ship.id))
+  all_ships.filter(ship => home_day(ship.id) == day and @held.has(ship.id))
 }
 
 pub fn Season.holds_left(self) -> Int { max_holds - @held.size }
@@ -66,7 +66,7 @@ pub fn Season.why_not_hold(self, day: DayIndex, ship: Ship) -> HoldRefusal? {
       some(:not_due)
     } else if lesson_on(day) == :drought {
       some(:season_ends)
-    } else if own_day(ship.id) != day {
+    } else if home_day(ship.id) != day {
       some(:already_held)
     } else if @held.size >= 3 {
       some(:none_left)
@@ -104,14 +104,14 @@ pub fn Season.hold(edit self, day: DayIndex, ship: Ship) {
 pub fn Season.bring_back(edit self, ship: Ship) {
   claim @held == (old @held).filter(id => id != ship.id)
   claim if (old @held).has(ship.id) {
-    loses_just(old @plans, own_day(ship.id) + 1, ship, @plans)
+    loses_just(old @plans, home_day(ship.id) + 1, ship, @plans)
   } else {
     identical(self, old self)
   }
 
   if not @held.has(ship.id) { return }
   proof is_planned_only_when_due(self, ship.id)
-  @plans[own_day(ship.id) + 1].remove([ship])
+  @plans[home_day(ship.id) + 1].remove([ship])
   @held.retain(id => id != ship.id)
   prove every at, plan in @plans { has_only_due(plan, at, @held) } by {
     stays_due((old @plans)[at], plan, at, ship, old @held, @held)
@@ -129,7 +129,7 @@ spec fn loses_just(before: [Plan], day: Int, ship: Ship, after: [Plan]) -> Bool 
 
 pub proof fn is_planned_only_when_due(season: Season, id: Int) {
   claim every day, plan in season.plans {
-    if plan.has(id) { day == own_day(id) + Int(season.held.has(id)) }
+    if plan.has(id) { day == home_day(id) + Int(season.held.has(id)) }
   }
 }
 

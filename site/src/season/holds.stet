@@ -9,7 +9,7 @@ import ../words
 
 // A ship that's dragged here goes back to the arrivals, so this is only for one that was chosen.
 pub view HoldOver() {
-  ship = hand.held else return
+  ship = hand.single_ship else return
 
   if not desk.is_in_season or drag.is_dragging { return }
 
@@ -36,7 +36,7 @@ pub view HoldOver() {
 
 fn press(ship: Ship, click: PointerEvent) {
   hand.hold_over()
-  if spots.is_by_key(click) and hand.held is none { Window.focus("bring-back-{ship.id}") }
+  if spots.is_by_key(click) and hand.single_ship is none { Window.focus("bring-back-{ship.id}") }
 }
 
 // The ships that the open day has left for the next.
@@ -58,7 +58,7 @@ pub view HeldShips() {
             class="small"
             aria-label="Bring back {ship.name}"
             on.click={
-              desk.bring_ship_back(ship)
+              desk.bring_back(ship)
               hand.let_go()
               spots.keep_focus_on(ship, event)
             }

@@ -64,7 +64,7 @@ test "a saving on one day can raise the season's water" {
   expect sums(tab)[0] == "2,760 of 2,900 ML"
 }
 
-test "the ledger names the held ships on their own day, and counts the holds left" {
+test "the ledger names the held ships on their home day, and counts the holds left" {
   set_time_limit(120s)
   tab = open_season(passing_season())
   go_to_day(tab, 2)
