@@ -6,12 +6,14 @@ import widgets/tooltips
 import ./board/arrivals { Arrivals }
 import ./board/drag { CarriedShips }
 import ./board/lanes { Lanes }
+import ./briefing { Briefing }
 import ./costs/advice { Advice }
 import ./costs/totals { Totals }
 import ./day_editor { RefusedFigures }
 import ./desk
 import ./keys
-import ./masthead { Briefing, Losses, Masthead, SeasonDays }
+import ./losses { Losses }
+import ./masthead { Masthead, SeasonDays }
 import ./replay/lock_picture { LockPicture }
 import ./replay/timeline { Timeline }
 import ./review/best_plans { BestPlans }

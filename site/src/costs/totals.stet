@@ -1,8 +1,8 @@
 // The water and the waiting so far, against the day's budget.
 import icons { Icon }
 import ../desk
-import ../masthead { Whereabouts }
 import ../rules/day { Verdict }
+import ../whereabouts { Whereabouts }
 import ../words
 
 pub view Totals() {
