@@ -108,15 +108,13 @@ fn aim_at(pointer: Point) -> Aim {
   lane = Lane.all.first_where(it => is_over("lane-{it.name}", pointer)) else return :nowhere
   near = desk.plan.spots(lane).filter_map(spot => (spot, try rise_to(spots.id_of(spot), pointer)))
   (nearest, _) = near.min_by(it => it.1) else return :nowhere
-  :spot(if hand.has_passage { in_place_of(nearest) } else { nearest })
-}
 
-// A passage that's over another takes its place, so it goes after one that's later in its own lane.
-fn in_place_of(spot: Spot) -> Spot {
-  if not spot.joins or hand.is_already_at(spot) { return spot }
-  ahead = desk.plan.passages(spot.lane)[..spot.index]
-  is_later = ahead.any(passage => passage.ships == hand.ships)
-  Spot { lane: spot.lane, index: spot.index + Int(is_later) }
+  // A passage that's over another takes its place, and doesn't join it.
+  if hand.has_passage and nearest.joins and not hand.is_already_at(nearest) {
+    return :spot(desk.plan.spot_in_place_of(lane, nearest.index, hand.ships))
+  }
+
+  :spot(nearest)
 }
 
 fn is_over(id: Str, pointer: Point) -> Bool {

@@ -1,23 +1,5 @@
 .lane { --chamber-height: calc(50px + 2rem); --last-spot-height: 64px; min-width: 0 }
 
-/* The list runs on under the last spot, so that a whole passage can be dropped or clicked there. */
-.lane :global(.sortable) { gap: 0; min-height: 0; padding: 0 0 calc(var(--last-spot-height) + 26px) }
-.lane :global(.sortable-row) { display: block; padding: 0; border: 0; background: none; box-shadow: none }
-.lane :global(.sortable-row:not(.lifted)) { position: relative }
-.lane :global(.sortable-handle) {
-  position: absolute;
-  bottom: calc(var(--chamber-height) + 1px);
-  left: 0;
-  z-index: 1;
-  width: 28px;
-  min-width: 0;
-  height: 30px;
-  min-height: 0;
-  margin: 0;
-  padding: 6px 8px;
-}
-.grip { position: absolute; inset: -1px }
-
 /* A gap is always there, so that nothing shifts under the pointer when a ship is picked up. */
 .gap { position: relative; height: 20px; margin: 3px 0 }
 

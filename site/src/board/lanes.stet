@@ -1,7 +1,5 @@
 // A lane's passages in order, with the empty lockages that the page has put between them.
-import browser
 import icons { Icon }
-import extra/sortable
 import ../desk
 import ../rules/canal { Lane, Ship, end_clearance }
 import ../rules/day { min_length }
@@ -11,29 +9,9 @@ import ../rules/plan { Spot }
 import ../season/holds { HeldMark }
 import ../ship_shape { ShipPicture }
 import ../words
-import ./drag
-import ./hand
+import ./passage_list { PassageList }
 import ./ship_button { ShipButton }
 import ./spots { SpotButton }
-
-live turns =
-  Lane.all.map(lane => lockages.turns(desk.plan.passages(lane), desk.schedule.lockages(lane)))
-
-// This moves a passage by clicks or keys. It's known by its first ship.
-live board = sortable.board(
-  @turns,
-  turn => turn.passage.ships[0].id,
-  turn => "the passage of {words.names(turn.passage.ships)}",
-  on.move: move_passage(value),
-)
-
-fn move_passage(move: sortable.Move<Int>) {
-  ships = @turns[move.from.list][move.from.index].passage.ships
-
-  // A move counts places without the passage itself, and a spot counts them with it.
-  is_later = move.to.list == move.from.list and move.to.index > move.from.index
-  hand.move(ships, Spot { lane: Lane.all[move.to.list], index: move.to.index + Int(is_later) })
-}
 
 pub view Lanes() {
   for lane in Lane.all { <LaneColumn lane={lane}/> }
@@ -48,14 +26,9 @@ view LaneColumn(lane: Lane) {
         "opens at {desk.day.opening.level(lane).name} level"
       </p>
     </header>
-    <sortable.Column
-      board={@board}
-      index={Int(lane)}
-      label="{lane.title}'s passages"
-      by_handle_only
-    >
-      view row(turn) { <TurnRow turn={turn}/> }
-    </sortable.Column>
+    <PassageList lane={lane}>
+      view draw(turn) { <TurnRow turn={turn}/> }
+    </PassageList>
     <div class="last-spot">
       "Drop a ship here for a new passage"
       <SpotButton spot={Spot { lane, index: desk.plan.passages(lane).size }}/>
@@ -66,35 +39,17 @@ view LaneColumn(lane: Lane) {
 view TurnRow(turn: Turn) {
   spot = Spot { lane: turn.passage.lane, index: turn.index }
 
-  <div class="turn">
-    <Grip passage={turn.passage}/>
-    <div class="gap"><SpotButton spot={spot}/></div>
-    if turn.empty is some(lockage) { <EmptyLockage lockage={lockage} lane={spot.lane}/> }
-    <article class="passage from-{turn.loaded.from.name}">
-      <header class="lockage">
-        <time>{words.clock(turn.loaded.starts)}</time>
-        <strong>{words.heading(turn.loaded.from)}</strong>
-        <WaterSpent lockage={turn.loaded} lane={spot.lane}/>
-      </header>
-      <Chamber passage={turn.passage} starts={turn.loaded.starts}/>
-      <SpotButton spot={Spot { ..spot, joins: true }}/>
-    </article>
-  </div>
-}
-
-// The board would drop a dragged passage in the nearest lane, wherever the pointer was. So this
-// fills the board's handle, and takes the presses that could begin a drag. Clicks go on through.
-view Grip(passage: Passage) {
-  <span
-    class="grip"
-    on.mount={element.closest(".sortable-row")?.query_selector(".sortable-handle")?.append(element)}
-    on.pointerdown={
-      if @board.planned is none {
-        event.stop_propagation()
-        drag.begin(:passage(passage.ships), event)
-      }
-    }
-  ></span>
+  <div class="gap"><SpotButton spot={spot}/></div>
+  if turn.empty is some(lockage) { <EmptyLockage lockage={lockage} lane={spot.lane}/> }
+  <article class="passage from-{turn.loaded.from.name}">
+    <header class="lockage">
+      <time>{words.clock(turn.loaded.starts)}</time>
+      <strong>{words.heading(turn.loaded.from)}</strong>
+      <WaterSpent lockage={turn.loaded} lane={spot.lane}/>
+    </header>
+    <Chamber passage={turn.passage} starts={turn.loaded.starts}/>
+    <SpotButton spot={Spot { ..spot, joins: true }}/>
+  </article>
 }
 
 view EmptyLockage(lockage: Lockage, lane: Lane) {

@@ -68,6 +68,13 @@ pub fn Plan.ships_at(self, spot: Spot) -> List<Ship> {
   @passages(spot.lane).get(spot.index)?.ships else []
 }
 
+// The spot at which a whole passage takes the place of the one at `index`, or comes last if there's
+// none. That's after a later passage of its own lane, since they all move up once it has left.
+pub fn Plan.spot_in_place_of(self, lane: Lane, index: Size, moving: [Ship]) -> Spot {
+  comes_from_ahead = @passages(lane)[..index].any(passage => passage.ships == moving)
+  Spot { lane, index: index + Int(comes_from_ahead) }
+}
+
 // Moves ships to a spot, from the arrivals or from wherever they were in the plan.
 pub fn Plan.place(edit self, ships: [Ship], spot: Spot) {
   require spot.index + Int(spot.joins) <= @passages(spot.lane).size

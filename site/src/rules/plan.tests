@@ -28,6 +28,22 @@ test "a whole passage moves at once" {
   expect plan.ids(:narrow) == [[1, 2], [3]]
 }
 
+test "a whole passage that takes a place in either lane ends up there" (wishes: List<Wish>) {
+  plan = plan_from(wishes[..min(wishes.size, 6)])
+  for moving in plan.passages(:narrow) + plan.passages(:wide) {
+    for lane in Lane.all {
+      others = plan.passages(lane).map(it => it.ships).filter(ships => ships != moving.ships)
+      for index in 0..=others.size {
+        var moved = copy plan
+        spot = plan.spot_in_place_of(lane, index, moving.ships)
+        moved.place(moving.ships, spot) catch :too_long(_) { continue }
+        expect moved.passages(lane).map(it => it.ships)
+          == others[..index] + [moving.ships] + others[index..]
+      }
+    }
+  }
+}
+
 test "a ship that's refused keeps its place" {
   var plan = plan_of([[up(1)], [down(2)]])
   expect plan.place([up(1)], Spot {
