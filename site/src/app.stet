@@ -4,7 +4,7 @@ import widgets/tabs
 import widgets/toasts
 import widgets/tooltips
 import ./board/arrivals { Arrivals }
-import ./board/drag { CarriedShips }
+import ./board/carried_ships { CarriedShips }
 import ./board/lanes { Lanes }
 import ./briefing { Briefing }
 import ./costs/advice { Advice }
