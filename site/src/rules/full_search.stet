@@ -83,9 +83,15 @@ fn group(lane: Lane, members: ShipSet, ships: [Ship]) -> Group? {
   }
 }
 
-// The chamber drains once if it's full or has to be, since it never drains both empty and loaded.
+// This restates the timing and the water of `lockages.work_out`. That lists a lane's lockages from
+// the start of the day, which is too slow for the great many runs that are tried here, each just
+// one passage longer than another. A test in full_search.tests holds the two together. Should they
+// still differ, the search could miss a better plan, but it couldn't misprice one, since
+// trade_offs.stet costs each offer afresh.
 fn Run.followed_by(self, next: Group, lane: Lane, earlier: Int) -> Run {
   starts = max(@free_at + if @level != next.from { lane.turn_minutes } else { 0 }, next.ready_at)
+
+  // The chamber drains once if it's full or has to be, since it never drains both empty and loaded.
   Run {
     water: @water + if @level == :lake or next.from == :lake { lane.water() } else { 0 },
     waiting: @waiting + next.count * starts - next.arrivals,

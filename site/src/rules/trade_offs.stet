@@ -6,31 +6,19 @@ import ./reckoning
 import ./schedule { Cost, Opening, Schedule }
 import ./sketch { Sketch }
 
-// A partial plan is given up once this many others are as good in both water and waiting.
-const rivals_to_give_up = 100
-
 pub data TradeOff { plan: Plan, cost: Cost }
 
-// The best plans found, from the least water to the least waiting. A small day is searched in full.
-// On a larger one, the ships are added in order of arrival to the most promising plans so far, so a
-// better plan than these may exist.
+// The best plans found, from the least water to the least waiting.
 pub fn search(ships: [Ship], opening: Opening) -> List<TradeOff> {
   claim every choice in result { is_offer_for(choice, ships, opening) }
 
-  arriving = ships.sorted_by(it => it.arrives)
-  if ships.size <= full_search.max_ships {
-    return best(full_search.sketches(arriving, opening).map(it => offer(it, ships, opening)), 1)
+  found = if ships.size <= full_search.max_ships {
+    search_in_full(ships, opening)
+  } else {
+    search_ship_by_ship(ships, opening)
   }
 
-  var drafts: List<TradeOff> = [TradeOff { plan: Plan(), cost: Cost { water: 0, waiting: 0 } }]
-  for at, ship in arriving {
-    invariant every draft in drafts { is_offer_for(draft, arriving[..at], opening) }
-
-    drafts =
-      best(drafts.flat_map(draft => ways_to_add(ship, draft.plan, opening)), rivals_to_give_up)
-  }
-
-  best(drafts, 1)
+  unbeaten(found)
 }
 
 // The plan has just these ships, and costs what it says.
@@ -44,6 +32,14 @@ spec fn has_true_cost(choice: TradeOff, opening: Opening) -> Bool {
     and choice.cost.waiting == reckoning.waiting(choice.plan, opening)
 }
 
+// The search for a small day, whose plans include the best that there are.
+fn search_in_full(ships: [Ship], opening: Opening) -> List<TradeOff> {
+  claim every choice in result { is_offer_for(choice, ships, opening) }
+
+  proposals = full_search.sketches(ships.sorted_by(it => it.arrives), opening)
+  proposals.map(it => offer(it, ships, opening))
+}
+
 // The full search only proposes a plan. It's built and costed here, by the page's own rules.
 fn offer(proposed: Sketch, ships: [Ship], opening: Opening) -> TradeOff {
   claim is_offer_for(result, ships, opening)
@@ -52,6 +48,26 @@ fn offer(proposed: Sketch, ships: [Ship], opening: Opening) -> TradeOff {
   if ships.any(ship => not plan.has(ship.id)) { panic("the full search left out a ship") }
   proof has_no_stranger(plan, ships)
   TradeOff { cost: Schedule(plan, opening).cost(), plan }
+}
+
+// The ship-by-ship search gives up a draft that has more rivals than this.
+const max_rivals_of_a_draft = 99
+
+// The search for a large day. It adds the ships in order of arrival to the most promising drafts so
+// far, so it can miss the best plans.
+fn search_ship_by_ship(ships: [Ship], opening: Opening) -> List<TradeOff> {
+  claim every choice in result { is_offer_for(choice, ships, opening) }
+
+  arriving = ships.sorted_by(it => it.arrives)
+  var drafts: List<TradeOff> = [TradeOff { plan: Plan(), cost: Cost { water: 0, waiting: 0 } }]
+  for at, ship in arriving {
+    invariant every draft in drafts { is_offer_for(draft, arriving[..at], opening) }
+
+    longer = drafts.flat_map(draft => ways_to_add(ship, draft.plan, opening))
+    drafts = with_few_rivals(longer, max_rivals_of_a_draft)
+  }
+
+  drafts
 }
 
 fn ways_to_add(ship: Ship, draft: Plan, opening: Opening) -> List<TradeOff> {
@@ -67,7 +83,12 @@ fn ways_to_add(ship: Ship, draft: Plan, opening: Opening) -> List<TradeOff> {
   })
 }
 
-fn best(take candidates: List<TradeOff>, max_rivals: Int) -> List<TradeOff> {
+// The plans that have no rival at all.
+fn unbeaten(take candidates: List<TradeOff>) -> List<TradeOff> { with_few_rivals(candidates, 0) }
+
+// A plan's rivals are those already kept that are as good in both water and waiting. The result
+// goes from the least water to the most.
+fn with_few_rivals(take candidates: List<TradeOff>, max_rivals: Int) -> List<TradeOff> {
   claim every choice in result { (old candidates).has(choice) }
 
   candidates.sort_by(it => (it.cost.water, it.cost.waiting))
@@ -75,7 +96,7 @@ fn best(take candidates: List<TradeOff>, max_rivals: Int) -> List<TradeOff> {
   for candidate in take candidates {
     // Because of the sort, none of those that are kept uses more water than this one.
     rivals = kept.count(it => it.cost.waiting <= candidate.cost.waiting)
-    if rivals < max_rivals { kept.push(candidate) }
+    if rivals <= max_rivals { kept.push(candidate) }
   }
 
   kept

@@ -1,6 +1,8 @@
 import random
 import ./canal { Level }
 import ./helpers { Wish, down, keepers_totals, ships_from, up }
+import ./season { Season }
+import ./season_helpers { named }
 
 test "two ships can share and wait, or go apart and spill more" {
   found = search([down(1), down(2, arrives: 380)], Opening { narrow: :lake, wide: :lake })
@@ -50,18 +52,22 @@ fn placings(ship: Ship, plan: Plan) -> List<Plan> {
 
 fn is_as_good(a: Cost, b: Cost) -> Bool { a.water <= b.water and a.waiting <= b.waiting }
 
-test "on a very small day, the offers are just the plans that no other beats" {
-  var dice = random.new(each(0..20))
-  (ships, opening) = drawn_day(edit dice, each(0..=6))
+fn best_of_every_plan(ships: [Ship], opening: Opening) -> List<Cost> {
   var plans: List<Plan> = [Plan()]
   for ship in ships { plans = plans.flat_map(plan => placings(ship, plan)) }
 
-  var unbeaten = List<Cost>()
+  var best = List<Cost>()
   for cost in plans.map(it => keepers_totals(it, opening)).sorted_by(it => (it.water, it.waiting)) {
-    if not unbeaten.any(it => is_as_good(it, cost)) { unbeaten.push(cost) }
+    if not best.any(it => is_as_good(it, cost)) { best.push(cost) }
   }
 
-  expect search(ships, opening).map(it => it.cost) == unbeaten
+  best
+}
+
+test "on a very small day, the offers are just the plans that no other beats" {
+  var dice = random.new(each(0..20))
+  (ships, opening) = drawn_day(edit dice, each(0..=6))
+  expect search(ships, opening).map(it => it.cost) == best_of_every_plan(ships, opening)
 }
 
 test "on a day of up to 13 ships, no few moves from an offer lead to a better plan" {
@@ -81,4 +87,37 @@ test "on a day of up to 13 ships, no few moves from an offer lead to a better pl
       }
     }
   }
+}
+
+// Three ships have too few plans for a draft to be given up before the fourth is added.
+test "the ship-by-ship search misses nothing on a day of up to four ships" {
+  var dice = random.new(each(0..20))
+  (ships, opening) = drawn_day(edit dice, each(0..=4))
+  expect unbeaten(search_ship_by_ship(ships, opening)).map(it => it.cost)
+    == best_of_every_plan(ships, opening)
+}
+
+test "on a large day, each offer has every ship, costs what it says, and has no rival" {
+  set_time_limit(120s)
+  count = each(14, 20)
+  var dice = random.new(count)
+  (ships, opening) = drawn_day(edit dice, count)
+  found = search(ships, opening)
+  expect not found.is_empty()
+  for at, choice in found {
+    planned = (choice.plan.passages(:narrow) + choice.plan.passages(:wide)).flat_map(it => it.ships)
+    expect planned.sorted_by(it => it.id) == ships
+    expect choice.cost == keepers_totals(choice.plan, opening)
+    expect found.count(it => is_as_good(it.cost, choice.cost)) == 1
+    expect at == 0 or found[at - 1].cost.water < choice.cost.water
+  }
+}
+
+test "Drought with Sprat held over has 14 ships, and so is searched ship by ship" {
+  set_time_limit(120s)
+  var season = Season()
+  season.hold(3, named("Sprat"))
+  found = search(season.ships(4), Opening { narrow: :sea, wide: :lake })
+  expect found.map(it => (it.cost.water, it.cost.waiting))
+    == [(720, 225), (760, 220), (840, 145), (960, 120)]
 }
