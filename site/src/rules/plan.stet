@@ -1,6 +1,9 @@
-// The order of the passages in each lane, and the moves that change it.
+// The order of the passages in each lane, and the moves that change it: `place`, `remove` and
+// `correct`. After those come the spec functions that their claims use, and then their helpers.
 import ./canal { Lane, Ship }
 import ./passage { Passage, Refusal, is_true_reason, may_share, times_listed }
+
+part plan_lemmas
 
 // Where ships can be put: in a new passage ahead of the one at `index`, or in that passage itself.
 // The index is into the lane as it stands, before the ships have left their old places.
@@ -169,6 +172,60 @@ pub fn Plan.correct(edit self, ship: Ship) -> Refusal? {
   none
 }
 
+// The ships are at the spot, and all the others have kept their lanes, partners and order.
+pub spec fn is_move(before: Plan, ships: [Ship], spot: Spot, after: Plan) -> Bool {
+  other: Lane = if spot.lane == :narrow { :wide } else { :narrow }
+  before.has_spot(spot)
+    and lineup(after.passages(spot.lane)) == lineup_with(before.passages(spot.lane), ships, spot)
+    and lineup(after.passages(other)) == lineup_without(before.passages(other), ships)
+}
+
+// The ships of each passage.
+pub spec fn lineup(passages: [Passage]) -> [[Ship]] { passages.map(it => it.ships) }
+
+pub spec fn lineup_without(passages: [Passage], leaving: [Ship]) -> [[Ship]] {
+  passages
+    .map(it => it.ships.filter(ship => times_listed(leaving, ship.id) == 0))
+    .filter(it => it.size > 0)
+}
+
+spec fn lineup_with(passages: [Passage], ships: [Ship], spot: Spot) -> [[Ship]] {
+  require spot.index + Int(spot.joins) <= passages.size
+
+  lineup_without(passages[..spot.index], ships)
+    + [partners_at(passages, spot) + ships]
+    + lineup_without(passages[spot.index + Int(spot.joins)..], ships)
+}
+
+pub spec fn partners_at(passages: [Passage], spot: Spot) -> [Ship] {
+  if spot.joins and passages.get(spot.index) is some(passage) { passage.ships } else { [] }
+}
+
+pub spec fn with_details(ships: [Ship], ship: Ship) -> [Ship] {
+  ships.map(it => if it.id == ship.id { ship } else { it })
+}
+
+spec fn lineup_corrected(passages: [Passage], ship: Ship) -> [[Ship]] {
+  passages.map(it => with_details(it.ships, ship))
+}
+
+spec fn all_fit_with(passages: [Passage], ship: Ship) -> Bool {
+  every passage in passages { may_share(passage.lane, with_details(passage.ships, ship)) }
+}
+
+spec fn is_misfit(reason: Refusal, passages: [Passage], ship: Ship) -> Bool {
+  any passage in passages {
+    times_listed(passage.ships, ship.id) > 0
+      and is_true_reason(reason, passage.lane, with_details(passage.ships, ship))
+  }
+}
+
+spec fn are_among(groups: [[Ship]], ships: [Ship]) -> Bool {
+  every group in groups {
+    every ship in group { ships.has(ship) }
+  }
+}
+
 fn corrected(passages: [Passage], ship: Ship) -> List<Passage> {
   claim if succeeds { lineup(result) == lineup_corrected(passages, ship) }
   claim if succeeds {
@@ -233,168 +290,4 @@ fn without(passages: [Passage], leaving: [Ship]) -> List<Passage> {
   }
 
   kept
-}
-
-// The ships are at the spot, and all the others have kept their lanes, partners and order.
-pub spec fn is_move(before: Plan, ships: [Ship], spot: Spot, after: Plan) -> Bool {
-  other: Lane = if spot.lane == :narrow { :wide } else { :narrow }
-  before.has_spot(spot)
-    and lineup(after.passages(spot.lane)) == lineup_with(before.passages(spot.lane), ships, spot)
-    and lineup(after.passages(other)) == lineup_without(before.passages(other), ships)
-}
-
-// If a move leads to any plan at all, its ships fit there.
-proof fn move_fits(before: Plan, ships: [Ship], spot: Spot, after: Plan) {
-  require is_move(before, ships, spot, after)
-  claim may_share(spot.lane, partners_at(before.passages(spot.lane), spot) + ships)
-
-  at = lineup_without(before.passages(spot.lane)[..spot.index], ships).size
-  passage.keeps_the_rule(after.passages(spot.lane)[at])
-}
-
-pub proof fn move_brings_no_stranger(
-  before: Plan,
-  ship: Ship,
-  spot: Spot,
-  after: Plan,
-  ships: [Ship],
-) {
-  require is_move(before, [ship], spot, after) and before.draws_on(ships) and ships.has(ship)
-  claim after.draws_on(ships)
-
-  passages = before.passages(spot.lane)
-  rest_are_among(before.narrow, [ship], ships)
-  rest_are_among(before.wide, [ship], ships)
-  rest_are_among(passages[..spot.index], [ship], ships)
-  rest_are_among(passages[spot.index + Int(spot.joins)..], [ship], ships)
-}
-
-// A ship from the arrivals that goes at the end of a lane disturbs no other passage.
-pub proof fn newcomer_goes_last(before: Plan, ship: Ship, spot: Spot, after: Plan) {
-  require is_move(before, [ship], spot, after) and not before.has(ship.id)
-  require spot.index + Int(spot.joins) == before.passages(spot.lane).size
-
-  spec passages = before.passages(spot.lane)
-  claim lineup(after.passages(spot.lane))
-    == lineup(passages[..spot.index]) + [partners_at(passages, spot) + [ship]]
-  claim every lane: Lane {
-    lane == spot.lane or lineup(after.passages(lane)) == lineup(before.passages(lane))
-  }
-
-  none_leaves(before.narrow, ship)
-  none_leaves(before.wide, ship)
-  none_leaves(passages[..spot.index], ship)
-}
-
-proof fn none_leaves(passages: [Passage], ship: Ship) {
-  require bookings_in(passages, ship.id) == 0
-  claim lineup_without(passages, [ship]) == lineup(passages)
-
-  if passages.last() is some(last) {
-    none_leaves(passages[..passages.size - 1], ship)
-    prove last.ships.filter(it => times_listed([ship], it.id) == 0) == last.ships
-  }
-}
-
-proof fn rest_are_among(passages: [Passage], leaving: [Ship], ships: [Ship]) {
-  require are_among(lineup(passages), ships)
-  claim are_among(lineup_without(passages, leaving), ships)
-}
-
-proof fn corrected_are_among(passages: [Passage], ship: Ship, ships: [Ship]) {
-  require are_among(lineup(passages), ships)
-  claim stay_among(passages, ship, ships)
-
-  rest_are_among(passages, [ship], ships)
-}
-
-// Whether the ship stays or leaves, those that are planned are the corrected day's.
-spec fn stay_among(passages: [Passage], ship: Ship, ships: [Ship]) -> Bool {
-  are_among(lineup_corrected(passages, ship), with_details(ships, ship))
-    and are_among(lineup_without(passages, [ship]), with_details(ships, ship))
-}
-
-pub proof fn all_are_booked(passages: [Passage]) {
-  claim every passage in passages {
-    every ship in passage.ships { bookings_in(passages, ship.id) > 0 }
-  }
-}
-
-// A plan that's drawn from these ships has no other.
-pub proof fn has_no_stranger(plan: Plan, ships: [Ship]) {
-  require plan.draws_on(ships)
-  claim every id: Int {
-    if plan.has(id) { times_listed(ships, id) > 0 }
-  } by {
-    booked_is_among(plan.narrow, ships, id)
-
-    // The same goes for the other lane.
-    booked_is_among(plan.wide, ships, id)
-  }
-}
-
-proof fn booked_is_among(passages: [Passage], ships: [Ship], id: Int) {
-  require are_among(lineup(passages), ships)
-  claim if bookings_in(passages, id) > 0 { times_listed(ships, id) > 0 }
-
-  prove every passage in passages {
-    if times_listed(passage.ships, id) > 0 { times_listed(ships, id) > 0 }
-  }
-}
-
-pub proof fn rest_were_there(before: [Passage], leaving: [Ship], after: [Passage]) {
-  require lineup(after) == lineup_without(before, leaving)
-  claim every passage in after {
-    every ship in passage.ships {
-      any earlier in before { earlier.ships.has(ship) }
-    }
-  }
-
-  prove every at, passage in after { lineup_without(before, leaving)[at] == passage.ships }
-}
-
-spec fn are_among(groups: [[Ship]], ships: [Ship]) -> Bool {
-  every group in groups {
-    every ship in group { ships.has(ship) }
-  }
-}
-
-// The ships of each passage.
-pub spec fn lineup(passages: [Passage]) -> [[Ship]] { passages.map(it => it.ships) }
-
-pub spec fn lineup_without(passages: [Passage], leaving: [Ship]) -> [[Ship]] {
-  passages
-    .map(it => it.ships.filter(ship => times_listed(leaving, ship.id) == 0))
-    .filter(it => it.size > 0)
-}
-
-spec fn lineup_with(passages: [Passage], ships: [Ship], spot: Spot) -> [[Ship]] {
-  require spot.index + Int(spot.joins) <= passages.size
-
-  lineup_without(passages[..spot.index], ships)
-    + [partners_at(passages, spot) + ships]
-    + lineup_without(passages[spot.index + Int(spot.joins)..], ships)
-}
-
-pub spec fn partners_at(passages: [Passage], spot: Spot) -> [Ship] {
-  if spot.joins and passages.get(spot.index) is some(passage) { passage.ships } else { [] }
-}
-
-pub spec fn with_details(ships: [Ship], ship: Ship) -> [Ship] {
-  ships.map(it => if it.id == ship.id { ship } else { it })
-}
-
-spec fn lineup_corrected(passages: [Passage], ship: Ship) -> [[Ship]] {
-  passages.map(it => with_details(it.ships, ship))
-}
-
-spec fn all_fit_with(passages: [Passage], ship: Ship) -> Bool {
-  every passage in passages { may_share(passage.lane, with_details(passage.ships, ship)) }
-}
-
-spec fn is_misfit(reason: Refusal, passages: [Passage], ship: Ship) -> Bool {
-  any passage in passages {
-    times_listed(passage.ships, ship.id) > 0
-      and is_true_reason(reason, passage.lane, with_details(passage.ships, ship))
-  }
 }
