@@ -45,6 +45,9 @@ pub fn alder_and_birch(length: Meters) -> BrowserTab {
 
 pub fn ship(name: Str) -> Text { css(".ship strong", text: name) }
 
+// The dashed box at the end of a lane.
+pub fn last_spot(lane: Lane) -> Text { css("#lane-{lane.name} .last-spot") }
+
 // `place` is in the page's own words, such as "last in the narrow lane".
 pub fn put(tab: BrowserTab, name: Str, place: Str) {
   tab.click(ship(name))
