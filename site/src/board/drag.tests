@@ -4,7 +4,10 @@ import ../rules/canal { Lane }
 import ../rules/schedule { Cost }
 import ../rules/season { Season }
 import ../rules/season_helpers { named, passing_season }
-import ../steps { arrivals, cost_shown, finish_first_day, go_to, go_to_day, hold_over, last_spot, lineup, marked_ships, open_season, plan_lane, put, ship, ships_in, totals, two_going_up, whereabouts }
+import ../steps {
+  arrivals, cost_shown, finish_first_day, go_to, go_to_day, hold_over, last_spot, lineup,
+  marked_ships, open_season, plan_lane, put, ship, ships_in, totals, two_going_up, whereabouts,
+}
 import ../words
 import ./pointer {
   Tool, bottom_of, bring_to, carry, lift, middle_of, point_in, press, release, slide, top_of,
