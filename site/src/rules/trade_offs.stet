@@ -34,6 +34,7 @@ spec fn has_true_cost(choice: TradeOff, opening: Opening) -> Bool {
 
 // The search for a small day, whose plans include the best that there are.
 fn search_in_full(ships: [Ship], opening: Opening) -> List<TradeOff> {
+  require ships.size <= full_search.max_ships
   claim every choice in result { is_offer_for(choice, ships, opening) }
 
   proposals = full_search.sketches(ships.sorted_by(it => it.arrives), opening)
