@@ -25,7 +25,10 @@ in ML, which are millions of liters.
 A first visit opens **Last rains**, with Marigold and then Osprey going up the narrow lane. The totals
 say "120 of 500 ML" and "20 of 90 min". Marigold leaves the chamber full, so the page has put in an
 **Empty drain** before Osprey can enter, and that water carries no ship. Four more ships are waiting
-in **Arrivals**. Wherever a step says to drag a ship, you can click the ship and then the place instead.
+in **Arrivals**.
+
+Wherever a step says to drag a ship, you can click the ship and then the place instead. If the place
+is below the window, keep the ship near the bottom and the page will scroll.
 
 1. Drag Calypso to the gap just under Marigold's passage. Before you let go, the place says
    "New passage: +0 ML, +25 min". Calypso is going down, so it uses the drain that was empty. The day
@@ -150,7 +153,7 @@ and the season opens on the day where this tab left it.
   they now stand.
 - While an earlier day has ships to plan, a day shows its figures but isn't passed, and its verdict
   names the earliest such day. An earlier day that's fully planned but over a limit doesn't stop a
-  later day from passing. The season is passed once all five days are.
+  later day from passing. It does stop the season, which is passed once all five days are.
 - **The ledger** has a row for each day, the season's water and the holds left. It lists a held ship in
   the row of its home day. Its chart draws the water running down, and goes below 0 if that's overspent.
 
