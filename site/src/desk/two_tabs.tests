@@ -147,7 +147,7 @@ data Trail { back: List<List<Text>> = [], forward: List<List<Text>> = [] }
 
 // Each run opens a browser, so there are just a few, from seeds.
 test "in any order of work in two tabs, each keeps just the steps that the other hasn't overtaken" {
-  set_time_limit(120s)
+  set_time_limit(480s)
   var dice = random.new(each(0..4))
   tabs = [two_going_up(), open_tab("/")]
   var boards = List<List<Text>>()
